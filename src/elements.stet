@@ -1,0 +1,50 @@
+// The caller's table of elements, and the checks on it.
+
+// The mass is in daltons, and the abundance is a fraction from 0 to 1.
+pub data Isotope { mass: F64, abundance: F64 }
+
+// A symbol is a capital letter and any number of small ones, with no zero byte after them. The
+// isotopes can be in any order, and their abundances have to add up to 1.
+pub data Element { symbol: [u8], isotopes: [Isotope] }
+
+pub table FlawKind | message: Str {
+  repeated_symbol  | "its symbol is in the table twice"
+  bad_mass         | "a mass isn't from 1e-100 to 1e100"
+  bad_abundance    | "an abundance isn't from 0 to 1"
+  bad_total        | "its abundances don't add up to 1"
+}
+
+// What's wrong with an element, and its index in the table.
+pub data Flaw { kind: FlawKind, element: Int }
+
+// Within this range, no sum or square of masses overflows, and no peak's width rounds to zero.
+const min_mass = 1e-100
+const max_mass = 1e100
+
+// Published abundances are rounded, so their total may be off by this much.
+const total_tolerance = 0.001
+
+// Returns the isotopes that occur in an element, lightest first, with abundances that add up to 1.
+pub fn checked_isotopes(elements: [Element], index: Size) -> List<Isotope> fails Flaw {
+  require index < elements.size
+
+  if find_flaw(elements, elements[index]) is some(kind) { fail Flaw { kind, element: index } }
+
+  total = elements[index].isotopes.sum(isotope => isotope.abundance)
+  elements[index].isotopes
+    .filter(isotope => isotope.abundance > 0.0)
+    .map(isotope => Isotope { ..isotope, abundance: isotope.abundance / total })
+    .sorted_by(isotope => isotope.mass)
+}
+
+// Each test is written so that a NaN fails it.
+fn find_flaw(elements: [Element], element: Element) -> FlawKind? {
+  if elements.count(other => other.symbol == element.symbol) > 1 { return :repeated_symbol }
+  for isotope in element.isotopes {
+    if not min_mass <= isotope.mass <= max_mass { return :bad_mass }
+    if not 0.0 <= isotope.abundance <= 1.0 { return :bad_abundance }
+  }
+
+  total = element.isotopes.sum(isotope => isotope.abundance)
+  if total.is_near(1.0, total_tolerance) { none } else { :bad_total }
+}
