@@ -1,0 +1,91 @@
+// Finds the distribution of the sum of two masses. Nearly all of a prediction's time goes here.
+
+// One mass that a molecule or a part of it can have, and how likely that is.
+pub data Line { mass: F64, probability: F64 }
+
+// The sums are collected in a window of this many bins, which is small enough to stay in the cache.
+const window_size = 4096
+
+// `moment` is the total of each probability times its distance from the start of the window.
+type Bin { probability: F64 = 0.0, moment: F64 = 0.0 }
+
+// The line `rows[row]` has yet to be paired with `columns[column..]`, and the first of those sums
+// is `next_mass`.
+type Cursor { row: Size, column: Size, next_mass: F64 }
+
+// Pairs each line of `a` with each of `b`. Sums that fall in the same bin become one line at their
+// weighted center, which is less than `bin_width` from each. All three lists are sorted by mass.
+//
+// The window jumps to the lightest sum that's left, so empty stretches cost neither time nor
+// memory, however narrow the bins are.
+pub fn convolve(a: [Line], b: [Line], bin_width: F64) -> List<Line> {
+  require not a.is_empty(), not b.is_empty(), bin_width > 0.0
+
+  (rows, columns) = if a.size <= b.size { (a, b) } else { (b, a) }
+  var cursors = Heap<Cursor>(), bins = List.filled(window_size, Bin {}), sums = List<Line>()
+  for row, line in rows {
+    cursors.push(Cursor { row, column: 0, next_mass: line.mass + columns[0].mass }, is_lighter)
+  }
+
+  bins_per_dalton = 1.0 / bin_width
+  while cursors.peek() is some(lightest) {
+    window = Window { start: lightest.next_mass, bins_per_dalton }
+    var bins_used = 0
+    while cursors.peek() is some(cursor) and window.bin_of(cursor.next_mass) is not none {
+      row = cursor.row
+      line = rows[row]
+      column = cursor.column + add_row(edit bins, window, line, columns[cursor.column..])
+      last_bin = window.bin_of(line.mass + columns[column - 1].mass) else panic("it was just added")
+      bins_used = max(bins_used, last_bin + 1)
+      if columns.get(column) is some(next) {
+        cursors.replace_first(Cursor { row, column, next_mass: line.mass + next.mass }, is_lighter)
+      } else {
+        cursors.pop(is_lighter)
+      }
+    }
+
+    drain(edit bins[..bins_used], window, edit sums)
+  }
+
+  // The centers of neighboring bins are in order, unless rounding has swapped them.
+  if not sums.is_sorted_by(line => line.mass) { sums.sort_by(line => line.mass) }
+  sums
+}
+
+fn is_lighter(a: Cursor, b: Cursor) -> Bool { a.next_mass < b.next_mass }
+
+type Window { start: F64, bins_per_dalton: F64 }
+
+// Returns none for a mass that's past the window's end.
+fn Window.bin_of(self, mass: F64) -> Int? {
+  position = (mass - @start) * @bins_per_dalton
+  if position < F64(window_size) { position.to_int_clamped(0, window_size - 1) } else { none }
+}
+
+// Pairs a line with as many of `columns` as give a sum in the window, and returns how many that is.
+fn add_row(edit bins: [Bin], window: Window, line: Line, columns: [Line]) -> Size {
+  require bins.size == window_size
+
+  for at, other in columns {
+    mass = line.mass + other.mass
+    edit bin = bins[window.bin_of(mass) else return at]
+    probability = line.probability * other.probability
+    bin.probability += probability
+    bin.moment += probability * (mass - window.start)
+  }
+
+  columns.size
+}
+
+// Turns the bins into lines, and empties them. A probability too small for a normal F64 has lost
+// the digits that its center depends on, so it counts as zero.
+fn drain(edit bins: [Bin], window: Window, edit sums: List<Line>) {
+  for edit bin in bins {
+    if bin.probability >= F64.smallest_normal() {
+      mass = window.start + bin.moment / bin.probability
+      sums.push(Line { mass, probability: bin.probability })
+    }
+
+    bin = Bin {}
+  }
+}
