@@ -1,0 +1,79 @@
+// Builds a molecule's distribution of masses from its atoms', by repeated squaring.
+//
+// A large molecule has far too many lines to list, and each may be tiny even where a tall peak is
+// made of them. So no line is judged against the cutoff. Instead, the whole molecule gets one
+// allowance of error, which is shared out among the steps.
+
+import ./convolution { Line, convolve }
+import ./elements { Isotope }
+
+// All of a molecule's atoms of one element. The isotopes are those from `checked_isotopes`.
+pub data Part { isotopes: List<Isotope>, count: Int } where count >= 1
+
+// The lines are sorted by mass. Their probabilities and `pruned` add up to 1.
+pub data Distribution { lines: List<Line>, pruned: F64 = 0.0 }
+
+// `loss` is how much probability may be pruned. `blur` is how far binning may move a mass, in
+// daltons, as the root of the sum of the squares of the bins that it passes through.
+pub data Allowance { loss: F64, blur: F64 }
+
+// Returns the allowance for each of `count` errors. Losses add up. But binning moves masses to
+// their weighted center, so those moves average zero, and it's their squares that add up.
+fn Allowance.split(self, count: Int) -> Allowance {
+  Allowance { loss: @loss / F64(count), blur: @blur / F64(count).sqrt() }
+}
+
+pub fn of_molecule(parts: [Part], allowance: Allowance) -> Distribution {
+  // A part takes at most two steps for each bit of its count, including the one that joins it on.
+  each_step = allowance.split(parts.sum(part => 2 * part.count.bit_width()))
+
+  // A step costs the product of two sizes, and the running total soon fills all of its bins. So the
+  // longest lists go first, while it's still short.
+  var pieces = parts.map(part => of_part(part, each_step))
+  pieces.sort_by(piece => -piece.lines.size)
+
+  var whole = Distribution { lines: [Line { mass: 0.0, probability: 1.0 }] }
+  for piece in pieces { whole = combine(whole, piece, each_step) }
+  whole
+}
+
+fn of_part(part: Part, each_step: Allowance) -> Distribution {
+  atom = Distribution {
+    lines: part.isotopes.map(isotope => Line {
+      mass: isotope.mass,
+      probability: isotope.abundance,
+    }),
+  }
+
+  var piece = copy atom
+  for bit in reverse 0..part.count.bit_width() - 1 {
+    // This piece will be squared `bit` more times, and each squaring doubles its error.
+    allowance = each_step.split(1 << bit)
+    piece = combine(piece, piece, allowance)
+    if ((part.count >> bit) & 1) == 1 { piece = combine(piece, atom, allowance) }
+  }
+
+  piece
+}
+
+fn combine(a: Distribution, b: Distribution, allowance: Allowance) -> Distribution {
+  var lines = convolve(a.lines, b.lines, allowance.blur)
+  pruned_before = a.pruned + b.pruned - a.pruned * b.pruned
+
+  // Squaring doubles the rounding error in the total too, so the total is put right at each step.
+  scale = (1.0 - pruned_before) / total_probability(lines)
+  for edit line in lines { line.probability *= scale }
+
+  pruned_now = prune(edit lines, allowance.loss)
+  Distribution { lines, pruned: pruned_before + pruned_now }
+}
+
+// Drops lines so faint that all of them together can't exceed `loss`, and returns their total.
+fn prune(edit lines: List<Line>, loss: F64) -> F64 {
+  threshold = loss / F64(lines.size)
+  dropped = lines.sum(line => if line.probability < threshold { line.probability } else { 0.0 })
+  lines.retain(line => not line.probability < threshold)
+  dropped
+}
+
+fn total_probability(lines: [Line]) -> F64 { lines.sum(line => line.probability) }
