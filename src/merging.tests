@@ -1,0 +1,98 @@
+// At this resolution, a peak near mass 1000 is 1 wide.
+const instrument = Instrument { resolution: 1000.0 }
+
+// Takes each line's distance from 1000 and its weight, and returns the peaks in the same terms.
+fn merged(rows: [(F64, F64)]) -> List<(F64, F64)> {
+  lines = rows.map(((offset, probability)) => Line { mass: 1000.0 + offset, probability })
+  merge(lines, instrument)
+    .map(peak => ((peak.mass - 1000.0).round_to(6), peak.probability.round_to(6)))
+}
+
+test "two lines merge exactly when they're under a width apart, whatever their heights" {
+  (left, right) = (each(1.0, 0.3, 1e-200), each(1.0, 0.3, 1e-200))
+  expect merged([(0.0, left), (each(0.0, 0.5, 0.999), right)]).size == 1
+  expect merged([(0.0, left), (each(1.0, 1.001, 50.0), right)]).size == 2
+}
+
+test "a merged peak is at the weighted center" {
+  expect merged([(0.0, 3.0), (0.8, 1.0)]) == [(0.2, 4.0)]
+  expect merged([(0.0, 1.0), (0.3, 1.0), (0.9, 2.0), (5.0, 1.0)]) == [(0.525, 4.0), (5.0, 1.0)]
+}
+
+test "peaks are wider at higher masses" {
+  expect merged([(0.0, 1.0), (1.5, 1.0), (1000.0, 1.0), (1001.5, 1.0)])
+    == [(0.0, 1.0), (1.5, 1.0), (1000.75, 2.0)]
+}
+
+test "a gap of exactly one width isn't lost to rounding" {
+  lines = [Line { mass: 100.0, probability: 0.5 }, Line { mass: 100.1, probability: 0.5 }]
+  expect merge(lines, instrument) == lines
+}
+
+test "faint lines don't bridge two peaks" {
+  right = each(1.0, 0.01)
+  step = each(0.01, 0.1, 0.55)
+  var rows: List<(F64, F64)> = [(0.0, 1.0)]
+  while rows[rows.size - 1].0 + step < 1.09 { rows.push((rows[rows.size - 1].0 + step, 1e-12)) }
+  expect merged(rows + [(1.1, right)]) == [(0.0, 1.0), (1.1, right)]
+}
+
+test "a weaker line between two peaks joins one, and leaves them apart" {
+  expect merged([(0.0, 9.0), (0.5, 1.0), (1.3, 9.0)]) == [(0.05, 10.0), (1.3, 9.0)]
+}
+
+test "a faint peak after a tall one is found" {
+  expect merged([(0.0, 1.0), (2.0, 1e-30), (2.1, 3e-30), (4.0, 1e-40)]).map(row => row.0)
+    == [0.0, 2.075, 4.0]
+}
+
+test "an envelope whose lines can't be separated is one peak, however wide it is" {
+  step = each(0.05, 0.3, 0.6, 0.94)  // A peak is 0.943 wide at the light end.
+  rows = List.filled_by(121, i => (F64(i - 60) * step, (-F64(i - 60).powi(2) / 200.0).exp()))
+  expect merged(rows).map(row => row.0) == [0.0]
+}
+
+test "humps whose centers are under a width apart are merged" {
+  groups = [0.0, 1.1, 1.5].map(offset => Line { mass: 1000.0 + offset, probability: 1.0 })
+  expect merge_close_centers(groups, instrument).size == 2
+  expect merged([(0.0, 4.0), (0.3, 3.0), (0.8, 3.0), (1.1, 4.0)]) == [(0.55, 14.0)]
+}
+
+// Each line is given by the gap before it, in 64ths, and by how many times its weight is halved.
+type Gap = u8 where it <= 100
+type Halvings = u8 where it <= 60
+
+fn drawn_lines(draws: [(Gap, Halvings)], start: F64) -> List<Line> {
+  var lines = List<Line>(), mass = start
+  for (gap, halvings) in draws {
+    mass += F64(gap) / 64.0
+    lines.push(Line { mass, probability: (0.5).powi(halvings) })
+  }
+
+  lines
+}
+
+test "merging keeps the total and the mean" (draws: List<(Gap, Halvings)>) {
+  lines = drawn_lines(draws, 1000.0)
+  peaks = merge(lines, instrument)
+  total = lines.sum(line => line.probability)
+  moment = lines.sum(line => line.probability * line.mass)
+  expect peaks.sum(peak => peak.probability).is_near(total, total * 1e-12)
+  expect peaks.sum(peak => peak.probability * peak.mass).is_near(moment, moment * 1e-12)
+  for i in 1..peaks.size { expect peaks[i].mass >= peaks[i - 1].mass * 1.000999999 }
+}
+
+test "nothing merges across an empty gap of a width" (
+  first: List<(Gap, Halvings)>,
+  second: List<(Gap, Halvings)>,
+) {
+  left = drawn_lines(first, 1000.0)
+  right = drawn_lines(second, (left.last()?.mass else 1000.0) * 1.001)
+  expect merge(left + right, instrument) == merge(left, instrument) + merge(right, instrument)
+}
+
+test "lines that all lie within a width are one peak" (draws: List<(Gap, Halvings)>) {
+  lines = drawn_lines(draws, 1000.0)
+    .map(line => Line { ..line, mass: 1000.0 + line.mass.floor_mod(0.99) })
+  expect merge(lines.sorted_by(line => line.mass), instrument).size == min(lines.size, 1)
+}
