@@ -1,1 +1,119 @@
 // Predicts the cluster of peaks that a chemical formula gives in a mass spectrometer.
+
+import ./src/convolution { Line }
+import ./src/distribution { Allowance, Part }
+import ./src/elements { Element, Flaw, checked_isotopes }
+import ./src/formula { Mistake }
+import ./src/merging { Instrument }
+
+// In daltons, from CODATA 2022.
+export const electron_mass = 0.0005485799090441
+
+// Past this, a peak would be only a few rounding errors wide.
+export const max_resolution = 1e12
+
+pub data Settings {
+  // The ion's charge, which is negative if it has extra electrons. With 0, peaks are at neutral
+  // masses.
+  charge: Int,
+
+  // m/Δm, from 1 to max_resolution. At 1000, a peak at 500 is separated from one at 500.5.
+  resolution: F64,
+
+  // The least height that matters, from 0 to 1. With 0.001, you get every peak that's at least 0.1%
+  // of the tallest.
+  cutoff: F64,
+}
+
+// `probability` is the peak's share of all the ions, and `height` is that relative to the tallest
+// peak.
+pub data Peak { mz: F64, probability: F64, height: F64 }
+
+// The peaks are in order of m/z. Their probabilities and `discarded` add up to 1.
+pub data Cluster { peaks: List<Peak>, discarded: F64 }
+
+pub table Setting | message: Str {
+  charge          | "the charge takes away all of the ion's mass"
+  resolution      | "the resolution isn't from 1 to 1e12"
+  cutoff          | "the cutoff isn't from 0 to 1"
+}
+
+pub type Problem = bad_formula(Mistake) | bad_table(Flaw) | bad_setting(Setting)
+
+// Pruning may take this fraction of the smallest peak that matters, from all the peaks together.
+const pruning_margin = 1e-6
+
+// Binning may blur masses by this fraction of a peak's width.
+const blur_margin = 1.0 / 32.0
+
+// Returns the peaks of an ion, given its whole formula, including any protons that it has gained.
+// The formula needs no zero byte after it. Only the elements that it names are checked, and nothing
+// is kept from the arguments.
+export fn predict(text: [u8], elements: [Element], settings: Settings) -> Cluster fails Problem {
+  parts = read_parts(text, elements)
+  if not 1.0 <= settings.resolution <= max_resolution { fail :bad_setting(:resolution) }
+  if not 0.0 <= settings.cutoff <= 1.0 { fail :bad_setting(:cutoff) }
+
+  electrons = F64(settings.charge) * electron_mass
+  lightest = parts.sum(part => F64(part.count) * part.isotopes[0].mass) - electrons
+  if not lightest > 0.0 { fail :bad_setting(:charge) }
+
+  instrument = Instrument { resolution: settings.resolution }
+  allowance = allowance_for(parts, instrument.width_at(lightest), settings.cutoff)
+  var whole = distribution.of_molecule(parts, allowance)
+
+  charges = max(F64(settings.charge).abs(), 1.0)
+  for edit line in whole.lines { line.mass = (line.mass - electrons) / charges }
+  apply_cutoff(merging.merge(whole.lines, instrument), settings.cutoff, whole.pruned)
+}
+
+// The parts are in the table's order, so every way to write a formula gives the very same answer.
+fn read_parts(text: [u8], elements: [Element]) -> List<Part> fails Problem {
+  atoms = formula.parse(text, elements) catch mistake { fail :bad_formula(mistake) }
+  var parts = List<Part>()
+  for index in atoms.keys().sorted() {
+    isotopes = checked_isotopes(elements, index) catch flaw { fail :bad_table(flaw) }
+    parts.push(Part { isotopes, count: atoms[index] })
+  }
+
+  parts
+}
+
+// The cutoff is relative to the tallest peak, which isn't known yet, so this uses a lower bound. By
+// Chebyshev's inequality, 3/4 of the probability is within two standard deviations of the mean.
+// Peaks are at least `width` apart, so only so many can share it.
+fn allowance_for(parts: [Part], width: F64, cutoff: F64) -> Allowance {
+  deviation = parts.sum(part => F64(part.count) * variance(part.isotopes)).sqrt()
+  least_tallest = 0.75 / (4.0 * deviation / width + 1.0)
+  Allowance { loss: pruning_margin * cutoff * least_tallest, blur: blur_margin * width }
+}
+
+fn variance(isotopes: [elements.Isotope]) -> F64 {
+  mean = isotopes.sum(isotope => isotope.abundance * isotope.mass)
+  isotopes.sum(isotope => isotope.abundance * (isotope.mass - mean).powi(2))
+}
+
+// A peak that's just under the cutoff is kept, in case it's only short by what was pruned from it.
+fn apply_cutoff(merged: [Line], cutoff: F64, pruned: F64) -> Cluster {
+  tallest = merged.max_by(line => line.probability) else panic("pruning keeps the likeliest line")
+  var cluster = Cluster { peaks: [], discarded: pruned }
+  for line in merged {
+    height = line.probability / tallest.probability
+    if height >= cutoff * (1.0 - 2.0 * pruning_margin) {
+      cluster.peaks.push(Peak { mz: line.mass, probability: line.probability, height })
+    } else {
+      cluster.discarded += line.probability
+    }
+  }
+
+  cluster
+}
+
+// Returns a message for a person. It counts characters and the table's elements from 1.
+export fn describe(problem: Problem) -> Text {
+  match problem {
+    :bad_formula(mistake) => "character {i128(mistake.start) + 1}: {mistake.kind.message}"
+    :bad_table(flaw) => "element {i128(flaw.element) + 1} of the table: {flaw.kind.message}"
+    :bad_setting(setting) => setting.message
+  }
+}

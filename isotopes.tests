@@ -1,0 +1,85 @@
+import ./src/elements { Isotope }
+
+fn isotope(mass: F64, abundance: F64) -> Isotope { Isotope { mass, abundance } }
+
+const made_up: [Element; 5] = [
+  Element { symbol: "A", isotopes: [isotope(10.0, 0.5), isotope(11.0, 0.5)] },
+  Element { symbol: "B", isotopes: [isotope(100.0, 0.75), isotope(100.1, 0.25)] },
+  Element { symbol: "M", isotopes: [isotope(5.0, 1.0)] },
+  Element { symbol: "R", isotopes: [isotope(1.0, 0.99), isotope(2.0, 0.01)] },
+  Element { symbol: "Bad", isotopes: [isotope(1.0, 0.5)] },
+]
+
+const sharp = Settings { charge: 0, resolution: 1e6, cutoff: 0.0 }
+
+// Shows each peak's m/z and probability, and then what was discarded.
+fn shown(text: Str, settings: Settings = sharp) -> Text {
+  cluster = predict(text, made_up, settings) catch problem { return describe(problem) }
+  peaks = cluster.peaks.map(peak => "{peak.mz.round_to(6)}:{peak.probability.round_to(9)}")
+  "{peaks.join(" ")} -{cluster.discarded.round_to(9)}"
+}
+
+test "small formulas give what one works out by hand" {
+  expect shown("M3") == "15:1 -0"
+  expect shown("A2") == "20:0.25 21:0.5 22:0.25 -0"
+  expect shown("(A(M)2)3") == "60:0.125 61:0.375 62:0.375 63:0.125 -0"
+  expect shown("AB") == "110:0.375 110.1:0.125 111:0.375 111.1:0.125 -0"
+}
+
+test "heights are relative to the tallest peak" {
+  expect predict("A2", made_up, sharp).peaks.map(peak => peak.height) == [0.5, 1.0, 0.5]
+}
+
+test "the charge takes away or adds electrons, and divides the mass" {
+  expect shown("A", Settings { ..sharp, charge: 1 }) == "9.999451:0.5 10.999451:0.5 -0"
+  expect shown("A", Settings { ..sharp, charge: 2 }) == "4.999451:0.5 5.499451:0.5 -0"
+  expect shown("A", Settings { ..sharp, charge: -2 }) == "5.000549:0.5 5.500549:0.5 -0"
+}
+
+test "the resolution decides what's merged" {
+  expect shown("B", Settings { ..sharp, resolution: 1000.0 }) == "100:0.75 100.1:0.25 -0"
+  expect shown("B", Settings { ..sharp, resolution: 999.0 }) == "100.025:1 -0"
+  expect shown("AB", Settings { ..sharp, resolution: 500.0 }) == "110.025:0.5 111.025:0.5 -0"
+  expect shown("AB", Settings { ..sharp, resolution: 1.0 }) == "110.525:1 -0"
+}
+
+test "the charge doesn't change what can be separated" {
+  charge = each(1, -1, 50)
+  expect predict("B", made_up, Settings { ..sharp, charge, resolution: 1010.0 }).peaks.size == 2
+  expect predict("B", made_up, Settings { ..sharp, charge, resolution: 990.0 }).peaks.size == 1
+}
+
+test "a peak right at the cutoff is kept, and those under it are counted as discarded" {
+  expect shown("A4", Settings { ..sharp, cutoff: 1.0 / 6.0 })
+    == "40:0.0625 41:0.25 42:0.375 43:0.25 44:0.0625 -0"
+  expect shown("A4", Settings { ..sharp, cutoff: 0.1667 }) == "41:0.25 42:0.375 43:0.25 -0.125"
+  expect shown("A3", Settings { ..sharp, cutoff: 1.0 }) == "31:0.375 32:0.375 -0.25"
+}
+
+test "the cutoff applies to merged peaks, and not to the lines in them" {
+  // Each line of the outer peaks is under half as likely as the likeliest line.
+  expect shown("A2B", Settings { charge: 0, resolution: 500.0, cutoff: 0.5 })
+    == "120.025:0.25 121.025:0.5 122.025:0.25 -0"
+}
+
+test "every way to write a formula gives the same answer" {
+  settings = Settings { charge: 1, resolution: 3e4, cutoff: 1e-4 }
+  expect predict(each("R60B6A12", "(A2(R5)2B)6", "B3A6R60A6B3"), made_up, settings)
+    == predict("A12B6R60", made_up, settings)
+}
+
+test "a problem says where it is" {
+  expect shown("A2(BQ)3") == "character 5: this element isn't in the table"
+  expect shown("A2(B") == "character 3: this parenthesis is never closed"
+  expect shown("ABad") == "element 5 of the table: its abundances don't add up to 1"
+  expect predict("A", [], sharp) fails :bad_formula(Mistake { kind: :unknown_element, .. })
+}
+
+test "a setting that's out of range is refused" {
+  resolution = each(0.0, -1.0, 0.99, 1.1e12, F64.infinity(), F64.nan())
+  expect predict("A", made_up, Settings { ..sharp, resolution }) fails :bad_setting(:resolution)
+  cutoff = each(-0.1, 1.1, F64.nan())
+  expect predict("A", made_up, Settings { ..sharp, cutoff }) fails :bad_setting(:cutoff)
+  charge = each(18_229, Int.max_value())
+  expect predict("A", made_up, Settings { ..sharp, charge }) fails :bad_setting(:charge)
+}
