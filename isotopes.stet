@@ -3,7 +3,7 @@
 import ./src/convolution { Line }
 import ./src/distribution { Allowance, Part }
 import ./src/elements { Element, Flaw, checked_isotopes }
-import ./src/formula { Mistake }
+import ./src/formula as parser { Mistake }
 import ./src/merging { Instrument }
 
 // In daltons, from CODATA 2022.
@@ -49,8 +49,8 @@ const blur_margin = 1.0 / 32.0
 // Returns the peaks of an ion, given its whole formula, including any protons that it has gained.
 // The formula needs no zero byte after it. Only the elements that it names are checked, and nothing
 // is kept from the arguments.
-export fn predict(text: [u8], elements: [Element], settings: Settings) -> Cluster fails Problem {
-  parts = read_parts(text, elements)
+export fn predict(formula: [u8], elements: [Element], settings: Settings) -> Cluster fails Problem {
+  parts = read_parts(formula, elements)
   if not 1.0 <= settings.resolution <= max_resolution { fail :bad_setting(:resolution) }
   if not 0.0 <= settings.cutoff <= 1.0 { fail :bad_setting(:cutoff) }
 
@@ -68,8 +68,8 @@ export fn predict(text: [u8], elements: [Element], settings: Settings) -> Cluste
 }
 
 // The parts are in the table's order, so every way to write a formula gives the very same answer.
-fn read_parts(text: [u8], elements: [Element]) -> List<Part> fails Problem {
-  atoms = formula.parse(text, elements) catch mistake { fail :bad_formula(mistake) }
+fn read_parts(formula: [u8], elements: [Element]) -> List<Part> fails Problem {
+  atoms = parser.parse(formula, elements) catch mistake { fail :bad_formula(mistake) }
   var parts = List<Part>()
   for index in atoms.keys().sorted() {
     isotopes = checked_isotopes(elements, index) catch flaw { fail :bad_table(flaw) }

@@ -1,0 +1,87 @@
+// A small caller, which plots a formula's peaks as text. A real one would load a full table.
+#include <errno.h>
+#include <stdio.h>
+#include <stdlib.h>
+#include <string.h>
+#include "isotopes.h"
+
+#define COUNT(array) (sizeof(array) / sizeof *(array))
+#define ELEMENT(symbol) {{(const uint8_t *)#symbol, sizeof #symbol - 1}, {symbol, COUNT(symbol)}}
+
+static const isotopes_Isotope
+  H[] = {{1.00782503, 0.999885}, {2.01410178, 0.000115}},
+  C[] = {{12.0, 0.9893}, {13.00335484, 0.0107}},
+  N[] = {{14.00307400, 0.99636}, {15.00010890, 0.00364}},
+  O[] = {{15.99491462, 0.99757}, {16.99913176, 0.00038}, {17.99915961, 0.00205}},
+  P[] = {{30.97376200, 1.0}},
+  S[] = {{31.97207117, 0.9499}, {32.97145891, 0.0075}, {33.96786700, 0.0425}, {35.96708071, 0.0001}},
+  Cl[] = {{34.96885268, 0.7576}, {36.96590260, 0.2424}},
+  Br[] = {{78.9183376, 0.5069}, {80.9162897, 0.4931}},
+  Sn[] = {{111.904824, 0.0097}, {113.902783, 0.0066}, {114.903345, 0.0034}, {115.901743, 0.1454},
+          {116.902954, 0.0768}, {117.901607, 0.2422}, {118.903311, 0.0859}, {119.902202, 0.3258},
+          {121.903444, 0.0463}, {123.905277, 0.0579}};
+
+static const isotopes_Element table[] = {
+  ELEMENT(H), ELEMENT(C), ELEMENT(N), ELEMENT(O), ELEMENT(P), ELEMENT(S), ELEMENT(Cl), ELEMENT(Br), ELEMENT(Sn),
+};
+
+static void plot(const isotopes_Cluster *cluster) {
+  printf("%16s %12s %9s\n", "m/z", "probability", "height");
+  for (size_t i = 0; i < cluster->peaks.size; i++) {
+    isotopes_Peak peak = cluster->peaks.data[i];
+    printf("%16.5f %12.4e %8.3f%% |", peak.mz, peak.probability, 100 * peak.height);
+    for (int column = 0; column + 0.5 < 40 * peak.height; column++) putchar('#');
+    putchar('\n');
+  }
+  printf("%16s %12.4e\n", "discarded", cluster->discarded);
+}
+
+static void explain(const char *formula, const isotopes_Problem *problem) {
+  if (problem->kind == isotopes_Problem_bad_formula) {
+    isotopes_Mistake mistake = problem->bad_formula;
+    fprintf(stderr, "%s\n%*s^", formula, (int)mistake.start, "");
+    for (int64_t i = 1; i < mistake.size; i++) {
+      bool is_ascii = (unsigned char)formula[mistake.start + i] < 0x80;
+      if (is_ascii) fputc('~', stderr);
+    }
+    fputc('\n', stderr);
+  }
+
+  isotopes_Text message = isotopes_describe(problem);
+  fprintf(stderr, "%.*s\n", (int)message.size, message.data);
+  isotopes_drop_Text(&message);
+}
+
+static bool read_integer(const char *text, int64_t *number) {
+  char *end;
+  errno = 0;
+  *number = strtoll(text, &end, 10);
+  return end != text && *end == '\0' && errno == 0;
+}
+
+static bool read_double(const char *text, double *number) {
+  char *end;
+  *number = strtod(text, &end);
+  return end != text && *end == '\0';
+}
+
+int main(int argc, char **argv) {
+  isotopes_Settings settings = {0};
+  if (argc != 5 || !read_integer(argv[2], &settings.charge) || !read_double(argv[3], &settings.resolution) ||
+      !read_double(argv[4], &settings.cutoff)) {
+    fputs("usage: peaks FORMULA CHARGE RESOLUTION CUTOFF\n", stderr);
+    return 2;
+  }
+
+  isotopes_Bytes formula = {(const uint8_t *)argv[1], strlen(argv[1])};
+  isotopes_ElementSlice elements = {table, COUNT(table)};
+  isotopes_ClusterOrProblem result = isotopes_predict(formula, elements, &settings);
+  if (result.kind == isotopes_ClusterOrProblem_failed) {
+    explain(argv[1], &result.failed);
+    return 1;
+  }
+
+  plot(&result.ok);
+  isotopes_drop_Cluster(&result.ok);
+  return 0;
+}
