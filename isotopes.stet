@@ -44,7 +44,7 @@ pub type Problem = bad_formula(Mistake) | bad_table(Flaw) | bad_setting(Setting)
 const pruning_margin = 1e-6
 
 // Binning may blur masses by this fraction of a peak's width.
-const blur_margin = 1.0 / 32.0
+const blur_margin = 1.0 / 16.0
 
 // Returns the peaks of an ion, given its whole formula, including any protons that it has gained.
 // The formula needs no zero byte after it. Only the elements that it names are checked, and nothing

@@ -49,12 +49,34 @@ fn of_part(part: Part, each_step: Allowance) -> Distribution {
   for bit in reverse 0..part.count.bit_width() - 1 {
     // This piece will be squared `bit` more times, and each squaring doubles its error.
     allowance = each_step.split(1 << bit)
-    piece = combine(piece, piece, allowance)
+    piece = doubled(piece, part.count >> (bit + 1), atom, allowance)
     if ((part.count >> bit) & 1) == 1 { piece = combine(piece, atom, allowance) }
   }
 
   piece
 }
+
+// Returns the distribution of twice a piece's atoms. A few atoms of an element such as tin have so
+// many lines that it's quicker to add as many again, one at a time, than to square.
+fn doubled(
+  piece: Distribution,
+  count: Int,
+  atom: Distribution,
+  allowance: Allowance,
+) -> Distribution {
+  // That takes more steps, so it needs narrower bins, and the list grows as it goes.
+  pairs_per_line = F64(count) * F64(atom.lines.size) * F64(count).sqrt() * growth_in_doubling
+  if pairs_per_line >= F64(piece.lines.size) { return combine(piece, piece, allowance) }
+
+  // The last step goes back to the usual bins, so that later steps get a list of the usual size.
+  half = allowance.split(2)
+  var grown = copy piece
+  for _ in 1..count { grown = combine(grown, atom, half.split(count)) }
+  combine(grown, atom, half)
+}
+
+// This was found by timing, and only affects speed.
+const growth_in_doubling = 16.0
 
 fn combine(a: Distribution, b: Distribution, allowance: Allowance) -> Distribution {
   var lines = convolve(a.lines, b.lines, allowance.blur)

@@ -66,3 +66,19 @@ test "the total is still 1 after 62 squarings" {
   expect (total_probability(whole.lines) + whole.pruned).is_near(1.0, 1e-14)
   expect (mean(whole.lines) / F64(Int.max_value())).is_near(1.3, 1e-13)
 }
+
+test "adding atoms one at a time agrees with squaring" {
+  rows = List.filled_by(10, i => (100.0 + (4.0).powi(i), 0.1))
+  atom = of_molecule([part(1, rows)], exact)
+  var piece = copy atom
+  for _ in 1..5 { piece = combine(piece, atom, exact) }
+
+  // The piece is long enough that `doubled` doesn't square it.
+  squared = combine(piece, piece, exact).lines
+  stepped = doubled(piece, 5, atom, exact).lines
+  expect squared != stepped and squared.size == stepped.size
+  for i, line in squared {
+    expect stepped[i].mass.is_near(line.mass, 1e-7)
+    expect stepped[i].probability.is_near(line.probability, line.probability * 1e-12)
+  }
+}
