@@ -43,9 +43,6 @@ pub type Problem = bad_formula(Mistake) | bad_table(Flaw) | bad_setting(Setting)
 // Pruning may take this fraction of the smallest peak that matters, from all the peaks together.
 const pruning_margin = 1e-6
 
-// Binning may blur masses by this fraction of a peak's width.
-const blur_margin = 1.0 / 16.0
-
 // Returns the peaks of an ion, given its whole formula, including any protons that it has gained.
 // The formula needs no zero byte after it. Only the elements that it names are checked, and nothing
 // is kept from the arguments.
@@ -85,7 +82,7 @@ fn read_parts(formula: [u8], elements: [Element]) -> List<Part> fails Problem {
 fn allowance_for(parts: [Part], width: F64, cutoff: F64) -> Allowance {
   deviation = parts.sum(part => F64(part.count) * variance(part.isotopes)).sqrt()
   least_tallest = 0.75 / (4.0 * deviation / width + 1.0)
-  Allowance { loss: pruning_margin * cutoff * least_tallest, blur: blur_margin * width }
+  Allowance { loss: pruning_margin * cutoff * least_tallest, blur: merging.max_blur * width }
 }
 
 fn variance(isotopes: [elements.Isotope]) -> F64 {

@@ -10,6 +10,9 @@ import ./convolution { Line }
 
 pub data Instrument { resolution: F64 }
 
+// How far the lines may be from their true masses, as a fraction of a peak's width.
+pub const max_blur = 1.0 / 16.0
+
 // Lets a gap of exactly one width count as one, though its masses were rounded.
 const rounding_slack = 1e-14
 
@@ -93,36 +96,40 @@ fn find_humps(lines: [Line], instrument: Instrument) -> List<Hump> {
 }
 
 // A row of lines that are each too close to the next gives a rippled signal. So a hump joins the
-// nearest higher one that's within a width of it. Returns whether each is joined to the one before.
+// nearest higher one that it can reach. It joins only one, or a ripple at the bottom of a dip would
+// bridge the peaks on either side. Returns whether each hump is joined to the one before.
 fn join_ripples(humps: [Hump], instrument: Instrument) -> List<Bool> {
   var is_joined = List.filled(humps.size, false)
-  for at in 0..humps.size {
-    higher = nearest_higher(humps, at, instrument) else continue
-    is_joined[min(at, higher) + 1..max(at, higher) + 1].fill(true)
+  for at, hump in humps {
+    nearest = [-1, 1]
+        .filter_map(step => find_higher(humps, at, step, instrument))
+        .min_by(higher => (humps[higher].top_mass - hump.top_mass).abs())
+      else continue
+    is_joined[min(at, nearest) + 1..max(at, nearest) + 1].fill(true)
   }
 
   is_joined
 }
 
-// Of two humps that are equally high, the lighter counts as higher.
-fn nearest_higher(humps: [Hump], at: Size, instrument: Instrument) -> Size? {
-  here = humps[at]
-  var nearest: Size? = none, distance = F64.infinity()
-  for before in reverse 0..at {
-    if instrument.separates(humps[before].top_mass, here.top_mass) { break }
-    if humps[before].top_height >= here.top_height {
-      (nearest, distance) = (before, here.top_mass - humps[before].top_mass)
-      break
-    }
+// Looks in one direction, for up to a width past the last hump that's level with this one. Of two
+// humps that are equally high, the lighter counts as higher.
+fn find_higher(humps: [Hump], start: Size, step: Int, instrument: Instrument) -> Size? {
+  here = humps[start]
+  var at = start + step, reached = here.top_mass
+  while humps.get(at) is some(other) {
+    if instrument.separates(min(reached, other.top_mass), max(reached, other.top_mass)) { break }
+    if (other.top_height, start) > (here.top_height, at) { return at }
+    if are_level(here, other) { reached = other.top_mass }
+    at += step
   }
 
-  for after in at + 1..humps.size {
-    if instrument.separates(here.top_mass, humps[after].top_mass) { break }
-    if humps[after].top_mass - here.top_mass >= distance { break }
-    if humps[after].top_height > here.top_height { return after }
-  }
+  none
+}
 
-  nearest
+// Whether two heights differ by no more than blurring the lines could explain. Without this, that
+// noise would split the flat top of a wide envelope. A faint hump is level with next to nothing.
+fn are_level(a: Hump, b: Hump) -> Bool {
+  (a.top_height - b.top_height).abs() <= max_blur * min(a.total.probability, b.total.probability)
 }
 
 // Two lopsided humps can have their tops a width apart, and their centers closer than that.

@@ -1,3 +1,5 @@
+import random
+
 // At this resolution, a peak near mass 1000 is 1 wide.
 const instrument = Instrument { resolution: 1000.0 }
 
@@ -50,6 +52,28 @@ test "an envelope whose lines can't be separated is one peak, however wide it is
   step = each(0.05, 0.3, 0.6, 0.94)  // A peak is 0.943 wide at the light end.
   rows = List.filled_by(121, i => (F64(i - 60) * step, (-F64(i - 60).powi(2) / 200.0).exp()))
   expect merged(rows).map(row => row.0) == [0.0]
+}
+
+test "a little noise doesn't split the flat top of an envelope" (seed: u64) {
+  var rng = random.new(seed)
+  step = each(0.3, 0.6, 0.8)
+  rows = List.filled_by(201, i => {
+    weight = (-F64(i - 100).powi(2) / 5000.0).exp()
+    (F64(i - 100) * step + 0.01 * rng.float(), weight)
+  })
+
+  expect merged(rows).size == 1
+}
+
+test "a level row of weak lines doesn't bridge two peaks" {
+  weight = each(1e-9, 0.1)
+  row = List.filled_by(each(1, 2, 9, 10), i => (F64(i + 1) * 0.8, weight))
+  end = F64(row.size + 1) * 0.8
+  peaks = merged([(0.0, 1.0)] + row + [(end, 1.0)])
+
+  // The middle of a long row is too far from either peak to join it, and is a third.
+  expect peaks.size == if row.size <= 2 { 2 } else { 3 }
+  expect peaks[0].0 < 0.1 and peaks[peaks.size - 1].0 > end - 0.1
 }
 
 test "humps whose centers are under a width apart are merged" {
