@@ -1,7 +1,7 @@
 // Predicts the cluster of peaks that a chemical formula gives in a mass spectrometer.
 
 import ./src/convolution { Line }
-import ./src/distribution { Allowance, Part }
+import ./src/distribution { Allowance, Budget, Part }
 import ./src/elements { Element, Flaw, checked_isotopes }
 import ./src/formula as parser { Mistake }
 import ./src/merging { Instrument }
@@ -23,6 +23,10 @@ pub data Settings {
   // The least height that matters, from 0 to 1. With 0.001, you get every peak that's at least 0.1%
   // of the tallest.
   cutoff: F64,
+
+  // The most pairs of lines to work out before giving up, or 0 for no limit. It never changes an
+  // answer. At a real instrument's resolution, a billion pairs take a few seconds.
+  work_limit: Int = 0,
 }
 
 // `probability` is the peak's share of all the ions, and `height` is that relative to the tallest
@@ -36,9 +40,10 @@ pub table Setting | message: Str {
   charge          | "the charge takes away all of the ion's mass"
   resolution      | "the resolution isn't from 1 to 1e12"
   cutoff          | "the cutoff isn't from 0 to 1"
+  work_limit      | "the work limit is negative"
 }
 
-pub type Problem = bad_formula(Mistake) | bad_table(Flaw) | bad_setting(Setting)
+pub type Problem = bad_formula(Mistake) | bad_table(Flaw) | bad_setting(Setting) | too_much_work
 
 // Pruning may take this fraction of the smallest peak that matters, from all the peaks together.
 const pruning_margin = 1e-6
@@ -50,6 +55,7 @@ export fn predict(formula: [u8], elements: [Element], settings: Settings) -> Clu
   parts = read_parts(formula, elements)
   if not 1.0 <= settings.resolution <= max_resolution { fail :bad_setting(:resolution) }
   if not 0.0 <= settings.cutoff <= 1.0 { fail :bad_setting(:cutoff) }
+  if settings.work_limit < 0 { fail :bad_setting(:work_limit) }
 
   electrons = F64(settings.charge) * electron_mass
   lightest = parts.sum(part => F64(part.count) * part.isotopes[0].mass) - electrons
@@ -57,7 +63,8 @@ export fn predict(formula: [u8], elements: [Element], settings: Settings) -> Clu
 
   instrument = Instrument { resolution: settings.resolution }
   allowance = allowance_for(parts, instrument.width_at(lightest), settings.cutoff)
-  var whole = distribution.of_molecule(parts, allowance)
+  budget = Budget { pairs_left: if settings.work_limit == 0 { none } else { settings.work_limit } }
+  var whole = distribution.of_molecule(parts, allowance, budget) catch _ { fail :too_much_work }
 
   charges = max(F64(settings.charge).abs(), 1.0)
   for edit line in whole.lines { line.mass = (line.mass - electrons) / charges }
@@ -112,5 +119,6 @@ export fn describe(problem: Problem) -> Text {
     :bad_formula(mistake) => "character {i128(mistake.start) + 1}: {mistake.kind.message}"
     :bad_table(flaw) => "element {i128(flaw.element) + 1} of the table: {flaw.kind.message}"
     :bad_setting(setting) => setting.message
+    :too_much_work => "this needs more than the work limit: raise that, or lower the resolution"
   }
 }

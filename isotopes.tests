@@ -82,4 +82,14 @@ test "a setting that's out of range is refused" {
   expect predict("A", made_up, Settings { ..sharp, cutoff }) fails :bad_setting(:cutoff)
   charge = each(18_229, Int.max_value())
   expect predict("A", made_up, Settings { ..sharp, charge }) fails :bad_setting(:charge)
+  expect predict("A", made_up, Settings { ..sharp, work_limit: -1 }) fails :bad_setting(:work_limit)
+}
+
+test "the work limit stops a prediction, and never changes one" {
+  // Squaring A takes 4 pairs, and joining the result to the molecule takes 3.
+  expect shown("A2", Settings { ..sharp, work_limit: 7 }) == shown("A2")
+  expect predict("A2", made_up, Settings { ..sharp, work_limit: 6 }) fails :too_much_work
+
+  endless = Settings { charge: 0, resolution: 1e12, cutoff: 0.0, work_limit: 1_000_000 }
+  expect predict("A999999999999B999999999", made_up, endless) fails :too_much_work
 }

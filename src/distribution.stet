@@ -23,21 +23,36 @@ fn Allowance.split(self, count: Int) -> Allowance {
   Allowance { loss: @loss / F64(count), blur: @blur / F64(count).sqrt() }
 }
 
-pub fn of_molecule(parts: [Part], allowance: Allowance) -> Distribution {
+// How many more pairs of lines may be worked out, or none if there's no limit.
+pub data Budget { pairs_left: Int? = none }
+
+pub data OverBudget {}
+
+fn Budget.spend(edit self, pairs: i128) fails OverBudget {
+  left = @pairs_left else return
+  if pairs > left { fail OverBudget {} }
+  @pairs_left = left - Int(pairs)
+}
+
+pub fn of_molecule(
+  parts: [Part],
+  allowance: Allowance,
+  take budget: Budget = Budget {},
+) -> Distribution {
   // A part takes at most two steps for each bit of its count, including the one that joins it on.
   each_step = allowance.split(parts.sum(part => 2 * part.count.bit_width()))
 
   // A step costs the product of two sizes, and the running total soon fills all of its bins. So the
   // longest lists go first, while it's still short.
-  var pieces = parts.map(part => of_part(part, each_step))
+  var pieces = parts.map(part => of_part(part, each_step, edit budget))
   pieces.sort_by(piece => -piece.lines.size)
 
   var whole = Distribution { lines: [Line { mass: 0.0, probability: 1.0 }] }
-  for piece in pieces { whole = combine(whole, piece, each_step) }
+  for piece in pieces { whole = combine(whole, piece, each_step, edit budget) }
   whole
 }
 
-fn of_part(part: Part, each_step: Allowance) -> Distribution {
+fn of_part(part: Part, each_step: Allowance, edit budget: Budget) -> Distribution {
   atom = Distribution {
     lines: part.isotopes.map(isotope => Line {
       mass: isotope.mass,
@@ -49,8 +64,8 @@ fn of_part(part: Part, each_step: Allowance) -> Distribution {
   for bit in reverse 0..part.count.bit_width() - 1 {
     // This piece will be squared `bit` more times, and each squaring doubles its error.
     allowance = each_step.split(1 << bit)
-    piece = doubled(piece, part.count >> (bit + 1), atom, allowance)
-    if ((part.count >> bit) & 1) == 1 { piece = combine(piece, atom, allowance) }
+    piece = doubled(piece, part.count >> (bit + 1), atom, allowance, edit budget)
+    if ((part.count >> bit) & 1) == 1 { piece = combine(piece, atom, allowance, edit budget) }
   }
 
   piece
@@ -63,22 +78,33 @@ fn doubled(
   count: Int,
   atom: Distribution,
   allowance: Allowance,
+  edit budget: Budget,
 ) -> Distribution {
   // That takes more steps, so it needs narrower bins, and the list grows as it goes.
   pairs_per_line = F64(count) * F64(atom.lines.size) * F64(count).sqrt() * growth_in_doubling
-  if pairs_per_line >= F64(piece.lines.size) { return combine(piece, piece, allowance) }
+  if pairs_per_line >= F64(piece.lines.size) {
+    return combine(piece, piece, allowance, edit budget)
+  }
 
   // The last step goes back to the usual bins, so that later steps get a list of the usual size.
   half = allowance.split(2)
   var grown = copy piece
-  for _ in 1..count { grown = combine(grown, atom, half.split(count)) }
-  combine(grown, atom, half)
+  for _ in 1..count { grown = combine(grown, atom, half.split(count), edit budget) }
+  combine(grown, atom, half, edit budget)
 }
 
 // This was found by timing, and only affects speed.
 const growth_in_doubling = 16.0
 
-fn combine(a: Distribution, b: Distribution, allowance: Allowance) -> Distribution {
+fn combine(
+  a: Distribution,
+  b: Distribution,
+  allowance: Allowance,
+  edit budget: Budget,
+) -> Distribution {
+  // This comes first, so that a step that's far too large fails without being started.
+  budget.spend(i128(a.lines.size) * i128(b.lines.size))
+
   var lines = convolve(a.lines, b.lines, allowance.blur)
   pruned_before = a.pruned + b.pruned - a.pruned * b.pruned
 

@@ -70,12 +70,12 @@ test "the total is still 1 after 62 squarings" {
 test "adding atoms one at a time agrees with squaring" {
   rows = List.filled_by(10, i => (100.0 + (4.0).powi(i), 0.1))
   atom = of_molecule([part(1, rows)], exact)
-  var piece = copy atom
-  for _ in 1..5 { piece = combine(piece, atom, exact) }
+  var piece = copy atom, budget = Budget {}
+  for _ in 1..5 { piece = combine(piece, atom, exact, edit budget) }
 
   // The piece is long enough that `doubled` doesn't square it.
-  squared = combine(piece, piece, exact).lines
-  stepped = doubled(piece, 5, atom, exact).lines
+  squared = combine(piece, piece, exact, edit budget).lines
+  stepped = doubled(piece, 5, atom, exact, edit budget).lines
   expect squared != stepped and squared.size == stepped.size
   for i, line in squared {
     expect stepped[i].mass.is_near(line.mass, 1e-7)

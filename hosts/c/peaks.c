@@ -66,7 +66,7 @@ static bool read_double(const char *text, double *number) {
 }
 
 int main(int argc, char **argv) {
-  isotopes_Settings settings = {0};
+  isotopes_Settings settings = {.work_limit = 10LL * 1000 * 1000 * 1000};
   if (argc != 5 || !read_integer(argv[2], &settings.charge) || !read_double(argv[3], &settings.resolution) ||
       !read_double(argv[4], &settings.cutoff)) {
     fputs("usage: peaks FORMULA CHARGE RESOLUTION CUTOFF\n", stderr);
