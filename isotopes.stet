@@ -63,8 +63,13 @@ export fn predict(formula: [u8], elements: [Element], settings: Settings) -> Clu
 
   instrument = Instrument { resolution: settings.resolution }
   allowance = allowance_for(parts, instrument.width_at(lightest), settings.cutoff)
-  budget = Budget { pairs_left: if settings.work_limit == 0 { none } else { settings.work_limit } }
-  var whole = distribution.of_molecule(parts, allowance, budget) catch _ { fail :too_much_work }
+  var budget = Budget {
+    pairs_left: if settings.work_limit == 0 { none } else { settings.work_limit },
+  }
+
+  var whole = distribution.of_molecule(parts, allowance, edit budget) catch _ {
+    fail :too_much_work
+  }
 
   charges = max(F64(settings.charge).abs(), 1.0)
   for edit line in whole.lines { line.mass = (line.mass - electrons) / charges }

@@ -34,11 +34,7 @@ fn Budget.spend(edit self, pairs: i128) fails OverBudget {
   @pairs_left = left - Int(pairs)
 }
 
-pub fn of_molecule(
-  parts: [Part],
-  allowance: Allowance,
-  take budget: Budget = Budget {},
-) -> Distribution {
+pub fn of_molecule(parts: [Part], allowance: Allowance, edit budget: Budget) -> Distribution {
   // A part takes at most two steps for each bit of its count, including the one that joins it on.
   each_step = allowance.split(parts.sum(part => 2 * part.count.bit_width()))
 

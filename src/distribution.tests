@@ -2,6 +2,11 @@ fn part(count: Int, rows: [(F64, F64)]) -> Part {
   Part { count, isotopes: rows.map(((mass, abundance)) => Isotope { mass, abundance }) }
 }
 
+fn unlimited(parts: [Part], allowance: Allowance) -> Distribution {
+  var budget = Budget {}
+  of_molecule(parts, allowance, edit budget)
+}
+
 const exact = Allowance { loss: 0.0, blur: 1e-6 }
 
 fn mean(lines: [Line]) -> F64 {
@@ -15,7 +20,7 @@ fn variance(lines: [Line]) -> F64 {
 
 test "two elements give every combination" {
   parts = [part(2, [(10.0, 0.5), (11.0, 0.5)]), part(1, [(100.0, 0.75), (102.0, 0.25)])]
-  whole = of_molecule(parts, exact)
+  whole = unlimited(parts, exact)
   expect whole.pruned == 0.0
   expect whole.lines.map(line => (line.mass, line.probability * 16.0))
     == [(120.0, 3.0), (121.0, 6.0), (122.0, 4.0), (123.0, 2.0), (124.0, 1.0)]
@@ -30,7 +35,7 @@ fn binomial(n: F64, k: F64, heavy: F64) -> F64 {
 test "pruning stays within its allowance, and reports just what's missing" {
   count = each(1, 2, 3, 7, 100, 1023, 1024, 20_001)
   loss = each(0.1, 1e-4, 1e-12)
-  whole = of_molecule([part(count, [(1.0, 0.99), (2.0, 0.01)])], Allowance { ..exact, loss })
+  whole = unlimited([part(count, [(1.0, 0.99), (2.0, 0.01)])], Allowance { ..exact, loss })
   expect whole.pruned <= loss
   expect (total_probability(whole.lines) + whole.pruned).is_near(1.0, 1e-14)
 
@@ -43,7 +48,7 @@ test "pruning stays within its allowance, and reports just what's missing" {
 
 test "an isotope too rare to matter in one atom is kept when there are many" {
   whole =
-    of_molecule([part(1 << 40, [(1.0, 1.0), (2.0, 1e-12)])], Allowance { loss: 1e-6, blur: 0.01 })
+    unlimited([part(1 << 40, [(1.0, 1.0), (2.0, 1e-12)])], Allowance { loss: 1e-6, blur: 0.01 })
   expected = F64(1 << 40) * 1e-12
   expect whole.lines[1].probability.is_near(expected * (-expected).exp(), 1e-6)
 }
@@ -51,13 +56,13 @@ test "an isotope too rare to matter in one atom is kept when there are many" {
 test "binning keeps the mean, and takes no more variance than its blur allows" {
   count = each(5, 1000, 65_537)
   blur = each(0.5, 3.0, 100.0)
-  whole = of_molecule([part(count, [(1.0, 0.5), (1.125, 0.5)])], Allowance { loss: 1e-15, blur })
+  whole = unlimited([part(count, [(1.0, 0.5), (1.125, 0.5)])], Allowance { loss: 1e-15, blur })
   expect mean(whole.lines).is_near(F64(count) * 1.0625, 1e-8)
   expect -1e-8 <= F64(count) / 256.0 - variance(whole.lines) <= blur * blur / 4.0
 }
 
 test "the total is still 1 after 62 squarings" {
-  whole = of_molecule([part(Int.max_value(), [(1.0, 0.7), (2.0, 0.3)])], Allowance {
+  whole = unlimited([part(Int.max_value(), [(1.0, 0.7), (2.0, 0.3)])], Allowance {
     loss: 1e-9,
     blur: 1e9,
   })
@@ -69,7 +74,7 @@ test "the total is still 1 after 62 squarings" {
 
 test "adding atoms one at a time agrees with squaring" {
   rows = List.filled_by(10, i => (100.0 + (4.0).powi(i), 0.1))
-  atom = of_molecule([part(1, rows)], exact)
+  atom = unlimited([part(1, rows)], exact)
   var piece = copy atom, budget = Budget {}
   for _ in 1..5 { piece = combine(piece, atom, exact, edit budget) }
 
