@@ -52,6 +52,9 @@ const pruning_margin = 1e-6
 // The formula needs no zero byte after it. Only the elements that it names are checked, and nothing
 // is kept from the arguments.
 export fn predict(formula: [u8], elements: [Element], settings: Settings) -> Cluster fails Problem {
+  claim if succeeds { parser.is_well_formed(formula) }
+  claim if fails :bad_formula(mistake) { parser.is_true_of(mistake, formula, elements) }
+
   parts = read_parts(formula, elements)
   if not 1.0 <= settings.resolution <= max_resolution { fail :bad_setting(:resolution) }
   if not 0.0 <= settings.cutoff <= 1.0 { fail :bad_setting(:cutoff) }

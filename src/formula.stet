@@ -29,19 +29,101 @@ type OpenGroup { start: Size, before: Composition }
 const small_letters = ascii_set_where(c => c is 'a'..='z')
 const digits = ascii_set_where(c => c is '0'..='9')
 
+// The grammar again, as what each byte may follow.
+spec fn fits(text: [u8], at: Int) -> Bool {
+  require 0 <= at < text.size
+
+  before: u8 = if at == 0 { '(' } else { text[at - 1] }
+  match text[at] {
+    'A'..='Z' | '(' => true
+    'a'..='z' => before is 'A'..='Z' | 'a'..='z'
+    '0' => before is '0'..='9'
+    '1'..='9' | ')' => before != '('
+    else => false
+  }
+}
+
+// How many groups are open after the first `size` bytes.
+spec fn depth(text: [u8], size: Int) -> Int {
+  require 0 <= size <= text.size
+
+  if size == 0 { return 0 }
+  depth(text, size - 1) + Int(text[size - 1] == '(') - Int(text[size - 1] == ')')
+}
+
+proof fn depth_is_kept(text: [u8], start: Int, end: Int) {
+  require 0 <= start <= end <= text.size
+  require every at in start..end { text[at] is not '(' | ')' }
+  claim depth(text, end) == depth(text, start)
+  decreases end
+
+  if start < end { depth_is_kept(text, start, end - 1) }
+}
+
+spec fn is_sound_at(text: [u8], at: Int) -> Bool {
+  require 0 <= at < text.size
+
+  fits(text, at) and (text[at] != ')' or depth(text, at) > 0)
+}
+
+pub spec fn is_well_formed(text: [u8]) -> Bool {
+  text.size > 0
+    and depth(text, text.size) == 0
+    and every at in 0..text.size { is_sound_at(text, at) }
+}
+
+// Whether the mistake is really there, in the bytes that it points to.
+pub spec fn is_true_of(mistake: Mistake, text: [u8], elements: [Element]) -> Bool {
+  (start, end) = (mistake.start, mistake.start + mistake.size)
+  if mistake.kind is :empty_formula { return text.size == 0 and start == 0 and end == 0 }
+  if not 0 <= start < end <= text.size { return false }
+
+  match mistake.kind {
+    :unexpected_character => not fits(text, start)
+    :unknown_element => text[start] is 'A'..='Z'
+      and (every at in start + 1..end { text[at] is 'a'..='z' })
+      and (end == text.size or text[end] is not 'a'..='z')
+      and every element in elements { element.symbol != text[start..end] }
+    :bad_count => text[start] == '0' and not fits(text, start)
+    :empty_group => end == start + 2 and text[start] == '(' and text[start + 1] == ')'
+    :unopened_group => text[start] == ')' and depth(text, start) == 0
+    :unclosed_group => text[start] == '(' and depth(text, text.size) > 0
+    :empty_formula | :too_many_atoms => true
+  }
+}
+
 // Fails at the first mistake that it meets, reading from the left. Open groups are kept in a list,
 // since a recursion would let a deeply nested formula overflow the caller's stack.
 pub fn parse(text: [u8], elements: [Element]) -> Composition fails Mistake {
+  claim if succeeds { is_well_formed(text) }
+  claim if fails found { is_true_of(found, text, elements) }
+  claim never panics
+  claim terminates
+
   if text.is_empty() { fail mistake(:empty_formula, 0, 0) }
 
   var groups = List<OpenGroup>(), atoms = Composition(), at = 0
   while at < text.size {
+    invariant 0 <= at <= text.size and groups.size == depth(text, at)
+    invariant every i in 0..at { is_sound_at(text, i) }
+    invariant every group in groups { group.start < at and text[group.start] == '(' }
+    invariant if at > 0 and text[at - 1] == '(' {
+      groups.size > 0 and groups[groups.size - 1].start == at - 1
+    }
+
+    invariant if 0 < at < text.size and text[at - 1] != '(' { text[at] is not '0'..='9' }
+    invariant if 0 < at < text.size and text[at - 1] is 'A'..='Z' | 'a'..='z' {
+      text[at] is not 'a'..='z'
+    }
+
+    spec start = at
     match text[at] {
       'A'..='Z' => {
         end = text.skip(at + 1, small_letters)
         element = elements.find_where(each => each.symbol == text[at..end])
           else fail mistake(:unknown_element, at, end)
         at = add_term(edit atoms, Map.of_pairs([(element, 1)]), text, at, end)
+        proof depth_is_kept(text, start, at)
       }
       '(' => {
         groups.push(OpenGroup { start: at, before: replace(edit atoms, Composition()) })
@@ -52,6 +134,7 @@ pub fn parse(text: [u8], elements: [Element]) -> Composition fails Mistake {
         if group.start == at - 1 { fail mistake(:empty_group, group.start, at + 1) }
         inside = replace(edit atoms, take group.before)
         at = add_term(edit atoms, inside, text, group.start, at + 1)
+        proof depth_is_kept(text, start + 1, at)
       }
       else => {
         size = if text.decode_char(at) is some((_, char_size)) { char_size } else { 1 }
@@ -69,6 +152,16 @@ pub fn parse(text: [u8], elements: [Element]) -> Composition fails Mistake {
 fn add_term(edit atoms: Composition, term: Composition, text: [u8], start: Size, end: Size) -> Size
     fails Mistake {
   require start < end <= text.size
+  proved require text[end - 1] != '(' and text[end - 1] is not '0'..='9'
+  claim if succeeds { end <= result <= text.size }
+  claim if succeeds {
+    every at in end..result { text[at] is '0'..='9' and fits(text, at) }
+  }
+
+  claim if succeeds and result < text.size { text[result] is not '0'..='9' }
+  claim if fails found {
+    found.kind is :bad_count | :too_many_atoms and is_true_of(found, text, [])
+  }
 
   count_end = text.skip(end, digits)
 

@@ -26,6 +26,8 @@ pub fn Instrument.separates(self, lighter: F64, heavier: F64) -> Bool {
 // Returns the peaks that the instrument shows, each at the weighted center of a run of the lines.
 // Both lists are sorted by mass.
 pub fn merge(lines: [Line], instrument: Instrument) -> List<Line> {
+  claim every i in 1..result.size { instrument.separates(result[i - 1].mass, result[i].mass) }
+
   humps = find_humps(lines, instrument)
   is_joined = join_ripples(humps, instrument)
 
