@@ -55,6 +55,11 @@ export fn predict(formula: [u8], elements: [Element], settings: Settings) -> Clu
   claim if succeeds { parser.is_well_formed(formula) }
   claim if fails :bad_formula(mistake) { parser.is_true_of(mistake, formula, elements) }
 
+  // A correct formula is never called a typing mistake.
+  claim if parser.is_well_formed(formula) and fails :bad_formula(mistake) {
+    mistake.kind is :unknown_element | :too_many_atoms
+  }
+
   parts = read_parts(formula, elements)
   if not 1.0 <= settings.resolution <= max_resolution { fail :bad_setting(:resolution) }
   if not 0.0 <= settings.cutoff <= 1.0 { fail :bad_setting(:cutoff) }
@@ -76,7 +81,9 @@ export fn predict(formula: [u8], elements: [Element], settings: Settings) -> Clu
 
   charges = max(F64(settings.charge).abs(), 1.0)
   for edit line in whole.lines { line.mass = (line.mass - electrons) / charges }
-  apply_cutoff(merging.merge(whole.lines, instrument), settings.cutoff, whole.pruned)
+  merged = merging.merge(whole.lines, instrument)
+  tallest = merged.max_by(line => line.probability) else panic("pruning keeps the likeliest line")
+  apply_cutoff(merged, settings.cutoff, tallest.probability, whole.pruned)
 }
 
 // The parts are in the table's order, so every way to write a formula gives the very same answer.
@@ -106,11 +113,19 @@ fn variance(isotopes: [elements.Isotope]) -> F64 {
 }
 
 // A peak that's just under the cutoff is kept, in case it's only short by what was pruned from it.
-fn apply_cutoff(merged: [Line], cutoff: F64, pruned: F64) -> Cluster {
-  tallest = merged.max_by(line => line.probability) else panic("pruning keeps the likeliest line")
+fn apply_cutoff(merged: [Line], cutoff: F64, tallest: F64, pruned: F64) -> Cluster {
+  require 0.0 <= cutoff <= 1.0
+  claim every line in merged {
+    if line.probability / tallest >= cutoff {
+      any peak in result.peaks {
+        identical(peak.mz, line.mass) and identical(peak.probability, line.probability)
+      }
+    }
+  }
+
   var cluster = Cluster { peaks: [], discarded: pruned }
   for line in merged {
-    height = line.probability / tallest.probability
+    height = line.probability / tallest
     if height >= cutoff * (1.0 - 2.0 * pruning_margin) {
       cluster.peaks.push(Peak { mz: line.mass, probability: line.probability, height })
     } else {
