@@ -19,3 +19,13 @@ test $status = 1
 test "$message" = "C6H5(CH2Xe)2
         ^~
 character 9: this element isn't in the table"
+
+# Titin, the largest protein. These figures are from a separate convolution by whole daltons.
+titin=C169719H270466N45688O52238S911
+dist/peaks $titin 1 1e7 1e-4 > dist/titin.txt
+test "$(grep -c % dist/titin.txt)" = 437
+test "$(awk '/100.000%/ { print $1, $2 }' dist/titin.txt)" = "3815988.91858 7.8301e-03"
+
+# Where whole daltons can't be separated, a wide envelope is one peak.
+test "$(dist/peaks $titin 1 1e6 1e-4 | grep -c %)" = 1
+test "$(dist/peaks Sn1000 1 1e5 1e-4 | grep -c %)" = 1
