@@ -15,3 +15,20 @@
 4. Peaks that my instrument can separate stay apart, even with faint ones between them.
 5. A mistyped formula or an unknown element gets an error that points to the spot, and never a guess.
 6. Nothing that I type, and no bad number in the table or the settings, crashes my software.
+
+## Other rules
+- Of two peaks, the lighter one's mass sets the width m/R. So R = 100 just separates 100 from 101.
+- A peak's height is its total probability, so an unresolved hump counts by its area.
+- A peak that's under the cutoff by two parts in a million or less is kept too.
+- With a cutoff of 0, only probabilities under about 1e-308 are lost, and `discarded` is 0.
+- A symbol is a capital and all the small letters after it. `Co` is never read as `CO`.
+- A count can't be 0 or begin with 0, since `C02` is most likely a slip for `CO2`.
+- Spaces, square brackets, dots, charge signs and a leading count are all errors.
+- If several groups are never closed, the error points to the innermost.
+- An element can have at most 2^63 − 1 atoms.
+- The formula is checked first, then the table, then the settings. Only the first problem is reported.
+- Only the elements that the formula names are checked, so a table may list others with no abundances.
+- An element's abundances have to add up to 1 within 0.001, and are then scaled to exactly 1.
+  Percentages are refused, and so is a symbol that's listed twice.
+- Masses are from 1e-100 to 1e100, and the resolution from 1 to 1e12, so that doubles can hold the work.
+- A charge that would leave the lightest ion with no mass is refused.
