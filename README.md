@@ -61,7 +61,7 @@ unless the call is inside `isotopes_TRY`, as one in hosts/c/tests.c is.
 - **Accuracy.** Lines much closer than m/R are combined early, which blurs them by up to about 1/16 of
   m/R. So fine structure right at the limit of resolution may be grouped either way.
 - **Time** grows with the resolution. Albumin (66 kDa) takes 0.04 s at R = 1e6, and titin (3.8 MDa)
-  takes 1 s at 1e7. Sn1000 takes 6 s at 2e5, and many minutes at 1e7, so set `work_limit` if a person
+  takes 1 s at 1e7. Sn1000 takes 6 s at 2e5, and far longer at 1e7, so set `work_limit` if a person
   is waiting. You then get an error, and never a rougher answer.
 
 ## What's proved, and what's tested
@@ -71,7 +71,8 @@ unless the call is inside `isotopes_TRY`, as one in hosts/c/tests.c is.
   with 0, the empty parentheses, the extra `)` or the whole symbol that the table lacks. For an
   unclosed group, it's proved only that there is one and that the spot is a `(`.
 - Reading a formula always ends, and never panics.
-- Merging leaves no two neighboring peaks closer than the resolution allows.
+- Merging leaves no two neighboring peaks that are too close. The one-line rule for "too close", which
+  is m/R, is only tested.
 - The last step, which applies the cutoff, keeps every merged peak that reaches it.
 
 **Only tested:** the counts of atoms and their overflow, the checks on the table and the settings, and
