@@ -29,3 +29,20 @@ test "$(awk '/100.000%/ { print $1, $2 }' dist/titin.txt)" = "3815988.91858 7.83
 # Where whole daltons can't be separated, a wide envelope is one peak.
 test "$(dist/peaks $titin 1 1e6 1e-4 | grep -c %)" = 1
 test "$(dist/peaks Sn1000 1 1e5 1e-4 | grep -c %)" = 1
+
+# A protein whose isotopes aren't resolved is one peak, at its average mass, whatever the cutoff.
+expect_one_peak_at() {
+  mz=$1
+  shift
+  dist/peaks "$@" | awk -v mz="$mz" '
+    /%/ { peaks++; offset = $1 - mz }
+    /discarded/ { discarded = $2 }
+    END { exit !(peaks == 1 && offset < 0.001 && offset > -0.001 && discarded < 1e-6) }
+  ' || { echo "$* isn't one peak at $mz"; exit 1; }
+}
+
+expect_one_peak_at 16951.288 C769H1212N210O218S2 0 8475 0.001
+for cutoff in 0.01 0.001 0.000001; do
+  expect_one_peak_at 145277.646 C6470H9972N1712O2012S42 0 72500 $cutoff
+done
+expect_one_peak_at 6983.8255 C6172H9696N1697O1846S77 20 70000 0.001
