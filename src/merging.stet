@@ -5,6 +5,9 @@
 // least that width apart, whatever their heights. Where there are many lines, a faint one can't
 // fill the dip between two strong ones, so the answer doesn't depend on which faint ones were
 // pruned.
+//
+// A row of lines that are each too close to the next gives a rippled signal, so a dip alone doesn't
+// part two peaks. That takes a valley, which is a low stretch at least a width across.
 
 import ./convolution { Line }
 
@@ -29,7 +32,7 @@ pub fn merge(lines: [Line], instrument: Instrument) -> List<Line> {
   claim every i in 1..result.size { instrument.separates(result[i - 1].mass, result[i].mass) }
 
   humps = find_humps(lines, instrument)
-  is_joined = join_ripples(humps, instrument)
+  is_joined = join_ripples(lines, humps, instrument)
 
   var groups = List<Line>()
   for at, hump in humps {
@@ -70,8 +73,8 @@ fn overlap(lighter: F64, heavier: F64, instrument: Instrument) -> F64 {
   1.0 - (heavier - lighter) / instrument.width_at(lighter)
 }
 
-// The lines between two dips in the signal, and the place and height of the top between those.
-type Hump { total: Line, top_mass: F64, top_height: F64 }
+// The lines between two dips in the signal. `first`, `last` and `top` are indexes of lines.
+type Hump { total: Line, first: Size, last: Size, top: Size, top_height: F64 }
 
 fn find_humps(lines: [Line], instrument: Instrument) -> List<Hump> {
   var humps = List<Hump>(), was_falling = true
@@ -82,13 +85,12 @@ fn find_humps(lines: [Line], instrument: Instrument) -> List<Hump> {
     // has more weight. Between two lines it can turn upward, but never downward.
     was_rising = signal.weight_after + line.probability > signal.weight_before
     if was_falling and was_rising {
-      humps.push(Hump { total: line, top_mass: line.mass, top_height: signal.height })
+      humps.push(Hump { total: line, first: at, last: at, top: at, top_height: signal.height })
     } else {
       edit hump = humps[humps.size - 1]
       absorb(edit hump.total, line)
-      if signal.height > hump.top_height {
-        (hump.top_mass, hump.top_height) = (line.mass, signal.height)
-      }
+      hump.last = at
+      if signal.height > hump.top_height { (hump.top, hump.top_height) = (at, signal.height) }
     }
 
     was_falling = signal.weight_after < signal.weight_before + line.probability
@@ -97,41 +99,140 @@ fn find_humps(lines: [Line], instrument: Instrument) -> List<Hump> {
   humps
 }
 
-// A row of lines that are each too close to the next gives a rippled signal. So a hump joins the
-// nearest higher one that it can reach. It joins only one, or a ripple at the bottom of a dip would
-// bridge the peaks on either side. Returns whether each hump is joined to the one before.
-fn join_ripples(humps: [Hump], instrument: Instrument) -> List<Bool> {
+// A hump joins the next higher one, unless there's a valley between them. It joins on only one
+// side, or a ripple at the bottom of a valley would bridge the peaks on either side. Returns
+// whether each hump is joined to the one before.
+fn join_ripples(lines: [Line], humps: [Hump], instrument: Instrument) -> List<Bool> {
   var is_joined = List.filled(humps.size, false)
-  for at, hump in humps {
-    nearest = [-1, 1]
-        .filter_map(step => find_higher(humps, at, step, instrument))
-        .min_by(higher => (humps[higher].top_mass - hump.top_mass).abs())
+  for at, sides in next_higher(lines, humps, instrument) {
+    top = humps[at].top
+
+    // A nearby top shows which slope a hump is on. Of a distant one, only the foot does.
+    chosen = sides
+        .filter(side => not are_apart(lines, top, humps[side].top, instrument))
+        .min_by(side => distance(lines, top, humps[side].top))
+      else sides
+        .filter(side => not has_valley(lines, top, humps[side].top, instrument))
+        .min_by(side => distance(lines, top, top.clamp(humps[side].first, humps[side].last)))
       else continue
-    is_joined[min(at, nearest) + 1..max(at, nearest) + 1].fill(true)
+    is_joined[min(at, chosen) + 1..max(at, chosen) + 1].fill(true)
   }
 
   is_joined
 }
 
-// Looks in one direction, for up to a width past the last hump that's level with this one. Of two
-// humps that are equally high, the lighter counts as higher.
-fn find_higher(humps: [Hump], start: Size, step: Int, instrument: Instrument) -> Size? {
-  here = humps[start]
-  var at = start + step, reached = here.top_mass
-  while humps.get(at) is some(other) {
-    if instrument.separates(min(reached, other.top_mass), max(reached, other.top_mass)) { break }
-    if (other.top_height, start) > (here.top_height, at) { return at }
-    if are_level(here, other) { reached = other.top_mass }
-    at += step
+// Returns, for each hump, the next higher one on each side that has one. Of two humps that are
+// equally high, the lighter counts as higher.
+fn next_higher(lines: [Line], humps: [Hump], instrument: Instrument) -> List<List<Size>> {
+  var higher = List.filled(humps.size, List<Size>()), unbeaten = List<Size>()
+  for at, hump in humps {
+    // An empty gap is always a valley, so this only saves looking for one.
+    if at > 0 and are_apart(lines, humps[at - 1].last, hump.first, instrument) { unbeaten.clear() }
+    while unbeaten.last() is some(earlier) and hump.top_height > humps[earlier].top_height {
+      higher[earlier].push(at)
+      _ = unbeaten.pop()
+    }
+
+    if unbeaten.last() is some(earlier) { higher[at].push(earlier) }
+    unbeaten.push(at)
   }
 
-  none
+  higher
 }
 
-// Whether two heights differ by no more than blurring the lines could explain. Without this, that
-// noise would split the flat top of a wide envelope. A faint hump is level with next to nothing.
-fn are_level(a: Hump, b: Hump) -> Bool {
-  (a.top_height - b.top_height).abs() <= max_blur * min(a.total.probability, b.total.probability)
+// A triangle of this fraction of a width takes in an isotope peak's fine structure, but little of
+// the peaks beside it.
+const close_up = 1.0 / 4.0
+
+// Seen close up, a peak is in a valley if it's under this fraction of the peaks on both sides. The
+// margin is for the uneven way that fine structure falls into bins.
+const valley_fraction = 7.0 / 8.0
+
+// Whether there's a valley between two lines that are the tops of humps.
+//
+// The triangles here keep one width all the way. If evenly spaced peaks rise to one top and fall,
+// their heights then do too, so none is lower than both ends, and they can't have a valley.
+fn has_valley(lines: [Line], start: Size, end: Size, instrument: Instrument) -> Bool {
+  width = instrument.width_at(lines[start].mass)
+  narrow = close_up * width
+
+  // Faint peaks on the slope of a tall one have a high signal, so it takes a close look to see
+  // their valley. A top can itself be a faint line, between two strong ones.
+  first = strongest_near(lines, start, width / 2.0)
+  last = strongest_near(lines, end, width / 2.0)
+  weaker = min(height_at(lines, first, narrow), height_at(lines, last, narrow))
+  of_peaks = Level { width: narrow, height: valley_fraction * weaker, climb: narrow }
+  if has_gap(lines, first, last, of_peaks, instrument) { return true }
+
+  // The signal shows a shallower valley, if it's deeper than blurring a peak could explain.
+  lower = min(height_at(lines, start, width), height_at(lines, end, width))
+  of_signal = Level { width, height: lower - max_blur * weaker, climb: 0.0 }
+  has_gap(lines, start, end, of_signal, instrument)
+}
+
+// A line reaches a level if triangles of this `width` add up to this `height` there. It then stands
+// for the highest line within `climb` of it, so that a peak's fringe doesn't narrow a gap.
+type Level { width: F64, height: F64, climb: F64 }
+
+// Whether the lines that reach a level, from `start` to `end`, leave a gap that can be separated.
+fn has_gap(lines: [Line], start: Size, end: Size, level: Level, instrument: Instrument) -> Bool {
+  var at = start, reached = start
+  while at != end {
+    at += (end - start).sign()
+    if are_apart(lines, reached, at, instrument) { return true }
+    if height_at(lines, at, level.width) < level.height { continue }
+
+    // Climbing is slow, and can't make a gap out of a short step.
+    if distance(lines, reached, at) > level.climb {
+      (behind, ahead) = (climbed(lines, reached, level), climbed(lines, at, level))
+      if are_apart(lines, behind, ahead, instrument) { return true }
+    }
+
+    reached = at
+  }
+
+  false
+}
+
+fn climbed(lines: [Line], at: Size, level: Level) -> Size {
+  best_near(lines, at, level.climb, other => height_at(lines, other, level.width))
+}
+
+fn strongest_near(lines: [Line], at: Size, radius: F64) -> Size {
+  best_near(lines, at, radius, other => lines[other].probability)
+}
+
+// Returns the line that scores highest, of those within `radius` of this one.
+fn best_near(lines: [Line], at: Size, radius: F64, score_of: fn(Size) -> F64) -> Size {
+  (first, end) = lines_near(lines, at, radius)
+  var best = at, highest = 0.0
+  for other in first..end {
+    score = score_of(other)
+    if score > highest { (best, highest) = (other, score) }
+  }
+
+  best
+}
+
+// Returns what the lines add up to at one of them, if each is a triangle of the given width.
+fn height_at(lines: [Line], at: Size, width: F64) -> F64 {
+  (first, end) = lines_near(lines, at, width)
+  here = lines[at].mass
+  lines[first..end].sum(line => line.probability * (1.0 - (line.mass - here).abs() / width))
+}
+
+// Returns the range of the lines that are less than `radius` from this one, which it includes.
+fn lines_near(lines: [Line], at: Size, radius: F64) -> (Size, Size) {
+  var first = at, end = at + 1
+  while first > 0 and distance(lines, first - 1, at) < radius { first -= 1 }
+  while end < lines.size and distance(lines, at, end) < radius { end += 1 }
+  (first, end)
+}
+
+fn distance(lines: [Line], a: Size, b: Size) -> F64 { (lines[a].mass - lines[b].mass).abs() }
+
+fn are_apart(lines: [Line], a: Size, b: Size, instrument: Instrument) -> Bool {
+  instrument.separates(lines[min(a, b)].mass, lines[max(a, b)].mass)
 }
 
 // Two lopsided humps can have their tops a width apart, and their centers closer than that.

@@ -71,9 +71,48 @@ test "a level row of weak lines doesn't bridge two peaks" {
   end = F64(row.size + 1) * 0.8
   peaks = merged([(0.0, 1.0)] + row + [(end, 1.0)])
 
-  // The middle of a long row is too far from either peak to join it, and is a third.
-  expect peaks.size == if row.size <= 2 { 2 } else { 3 }
-  expect peaks[0].0 < 0.1 and peaks[peaks.size - 1].0 > end - 0.1
+  // The row is the floor of a valley, and not a peak. Each peak has all of its line, and the part
+  // of the floor up to a cut.
+  expect all_cuts(row, end).has(peaks)
+}
+
+// Returns the two peaks that each way of cutting a row gives, if it's between lines of weight 1.
+fn all_cuts(row: [(F64, F64)], end: F64) -> List<List<(F64, F64)>> {
+  List.filled_by(row.size + 1, cut => {
+    [[(0.0, 1.0)] + row[..cut], row[cut..] + [(end, 1.0)]].map(side => {
+      total = side.sum(line => line.1)
+      ((side.sum(line => line.0 * line.1) / total).round_to(6), total.round_to(6))
+    })
+  })
+}
+
+test "a shoulder is part of its peak, unless there's a valley before it" {
+  expect merged([(0.0, 2.0), (0.8, 0.6), (1.6, 0.55), (2.4, 0.1)]).size == 1
+  expect merged([(0.0, 2.0), (0.8, 0.45), (1.6, 0.55), (2.4, 0.1)]).size == 2
+}
+
+test "a ripple joins the slope that it's on, though a top across the valley is nearer" {
+  weights = [1.0, 0.5, 0.5, 0.5, 0.52, 0.54, 1.1, 2.0, 4.0, 8.0, 16.0, 32.0, 64.0]
+  peaks = merged(List.filled_by(weights.size, i => (F64(i) * 0.8, weights[i])))
+  expect peaks.size == 2 and peaks[0].1 <= weights[..4].sum()
+}
+
+test "a faint line beside a tall one doesn't narrow a gap" {
+  expect merged([(0.0, 1.0), (each(0.01, 0.04, 0.2), 1e-9), (1.01, 0.01)]).size == 2
+}
+
+test "a faint line at the top of a hump doesn't make it faint" {
+  hump = [(0.0, 1.0), (0.3, 1e-9), (0.6, 1.0)]
+  expect merged(hump + [(1.2, 1e-9), (1.7, 10.0)]) == [(0.3, 2.0), (1.7, 10.0)]
+}
+
+test "peaks that can be separated stay apart when their fringes touch" {
+  rows = List.filled_by(3 * 55, i => {
+    (peak, offset) = (F64(i / 55), F64(i % 55 - 27) / 50.0)
+    (1.1 * peak + offset, (-offset.powi(2) / 0.02).exp())
+  })
+
+  expect merged(rows).size == 3
 }
 
 test "humps whose centers are under a width apart are merged" {

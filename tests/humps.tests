@@ -165,8 +165,8 @@ test "two humps with a valley between them are one peak each" (
 }
 
 test "a shallow valley still parts two humps" {
-  // The valley is about 85% of their height.
-  pair = Element { symbol: "Y", isotopes: [isotope(100.0, 0.5), isotope(126.0, 0.5)] }
+  // The valley is about 83% of their height, or 91%.
+  pair = Element { symbol: "Y", isotopes: [isotope(100.0, 0.5), isotope(each(126.0, 124.0), 0.5)] }
   for width in unresolved_widths(each(0, 100, 200)).filter(width => width < 5.0) {
     settings = Settings {
       charge: 0,
