@@ -1,23 +1,21 @@
 # Notes
 
 ## Open questions
-- **What happens to a row of peaks, each too close to the next, whose ends are far apart?** SPEC.md
-  wants neighbors merged and the ends apart, and no answer does both. We go by what the instrument
-  would show. If the signal dips between the ends they stay apart, and if it's one hump, as a protein
-  is at low resolution, it's one peak.
-- **Does the charge add protons?** We assume not. The formula is the whole ion's, and the charge only
-  takes away or adds electrons.
+None.
 
 ## Rules that must always hold
 1. I never lose a peak that reaches my cutoff, however large the molecule is.
 2. The peaks that I get and the probability that was discarded add up to 1.
-3. Peaks that my instrument can't separate come back as one, at their weighted center.
+3. Peaks that my instrument can't separate come back as one, at their weighted center. One smooth
+   hump on my instrument is one peak, whatever my cutoff.
 4. Peaks that my instrument can separate stay apart, even with faint ones between them.
 5. A mistyped formula or an unknown element gets an error that points to the spot, and never a guess.
 6. Nothing that I type, and no bad number in the table or the settings, crashes my software.
 
 ## Other rules
 - Of two peaks, the lighter one's mass sets the width m/R. So R = 100 just separates 100 from 101.
+- The floor of a valley is never a peak of its own. It's cut at about its lowest point, and each part
+  counts toward the hump on its side. An exactly level floor may go mostly to one side.
 - A peak's height is its total probability, so an unresolved hump counts by its area.
 - A peak that's under the cutoff by two parts in a million or less is kept too.
 - With a cutoff of 0, only probabilities under about 1e-308 are lost, and `discarded` is 0.

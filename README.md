@@ -53,8 +53,13 @@ unless the call is inside `isotopes_TRY`, as one in hosts/c/tests.c is.
   write those in the formula. With 0, you get neutral masses.
 - **The resolution** R is m/Δm, and is the same at every mass. Two peaks less than m/R apart are merged
   at their weighted center, and two that are at least that far apart aren't. A row of peaks that are
-  each too close to the next is cut only where it has separate summits. So a protein whose isotopes
-  aren't resolved is one peak, at its average mass.
+  each too close to the next goes by what the instrument would show. Each hump is one peak, and humps
+  with a valley between them stay apart, unless it's only a few percent deep. So if a cluster's peaks
+  are evenly spaced, rise to one top and then fall, and every gap is under 15/16 of m/R, it's one
+  peak, at its average mass. That's so for any size, charge and cutoff.
+- **At the limit of resolution,** where the gaps are within 1/16 of m/R, peaks may be grouped in any
+  way, and a cluster may come back partly merged. Insulin, C257H383N65O77S6, at 5790 gives two single
+  peaks and then one lump.
 - **The cutoff** is a fraction of the tallest peak, and applies after merging. You get every peak that
   reaches it. While it works, the library prunes at most a millionth of such a peak's probability from
   the whole molecule. `discarded` is that, plus the peaks under the cutoff.
@@ -77,9 +82,10 @@ unless the call is inside `isotopes_TRY`, as one in hosts/c/tests.c is.
 
 **Only tested:** the counts of atoms and their overflow, the checks on the table and the settings, and
 all of the arithmetic. That includes that pruning loses no peak that matters, that the probabilities
-and `discarded` add up to 1, that centers are weighted, and that separable peaks stay apart.
-tests/accuracy.tests compares predictions with every choice of isotopes for small molecules, and with
-exact binomials for one of 80,001 atoms. test/hosts.sh runs the C tests, and titin.
+and `discarded` add up to 1, that centers are weighted, that a hump is one peak, and that separable
+peaks stay apart. tests/accuracy.tests compares predictions with every choice of isotopes for small
+molecules, and with exact binomials for one of 80,001 atoms. tests/humps.tests draws humps of many
+shapes, proteins and pairs of humps. test/hosts.sh runs the C tests, three proteins and titin.
 
 **Checked at run time:** indexes outside the formula's reader. Only a bug in the library should make
 one fail, which stops the call as running out of memory does.
