@@ -27,9 +27,8 @@ pub fn convolve(a: [Line], b: [Line], bin_width: F64) -> List<Line> {
     cursors.push(Cursor { row, column: 0, next_mass: line.mass + columns[0].mass }, is_lighter)
   }
 
-  bins_per_dalton = 1.0 / bin_width
   while cursors.peek() is some(lightest) {
-    window = Window { start: lightest.next_mass, bins_per_dalton }
+    window = Window(lightest.next_mass, bin_width)
     var bins_used = 0
     while cursors.peek() is some(cursor) and window.bin_of(cursor.next_mass) is not none {
       row = cursor.row
@@ -54,11 +53,19 @@ pub fn convolve(a: [Line], b: [Line], bin_width: F64) -> List<Line> {
 
 fn is_lighter(a: Cursor, b: Cursor) -> Bool { a.next_mass < b.next_mass }
 
-type Window { start: F64, bins_per_dalton: F64 }
+// `start` is the lightest sum in the window, and `offset` is how far it lies into the first bin.
+type Window { start: F64, offset: F64, bins_per_dalton: F64 }
+
+// The bins' edges are at multiples of their width. If they were counted from the lightest sum,
+// pruning that one faint line would move them all, and so change the tall peaks.
+fn Window.new(start: F64, bin_width: F64) -> Window {
+  position = start / bin_width
+  Window { start, offset: position - position.floor(), bins_per_dalton: 1.0 / bin_width }
+}
 
 // Returns none for a mass that's past the window's end.
 fn Window.bin_of(self, mass: F64) -> Int? {
-  position = (mass - @start) * @bins_per_dalton
+  position = (mass - @start) * @bins_per_dalton + @offset
   if position < F64(window_size) { position.to_int_clamped(0, window_size - 1) } else { none }
 }
 

@@ -12,6 +12,12 @@ test "sums in one bin meet at their weighted center" {
     == lines([(11.125, 1.0)])
 }
 
+test "a lighter line doesn't change which sums share a bin" {
+  (pair, one) = (lines([(10.25, 0.5), (10.75, 0.5)]), lines([(1.0, 1.0)]))
+  lighter = lines([(each(5.0, 5.25, 5.5, 5.75), 1e-9)])
+  expect convolve(lighter + pair, one, 1.0)[1..] == convolve(pair, one, 1.0)
+}
+
 test "bins can be far narrower than the gaps between lines" {
   far_apart = lines([(1.0, 0.5), (1e9, 0.5)])
   expect convolve(far_apart, far_apart, 1e-100)

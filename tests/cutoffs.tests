@@ -1,0 +1,24 @@
+// The cutoff only chooses among the peaks, and doesn't change how the lines are grouped into them.
+
+import ../isotopes { Settings, predict }
+import ./helpers { natural }
+
+// Expects each higher cutoff to give just the peaks of the lowest that reach it.
+fn expect_same_peaks(formula: Str, resolution: F64, cutoffs: [F64]) {
+  settings = Settings { charge: 0, resolution, cutoff: cutoffs[0] }
+  all = predict(formula, natural, settings).peaks
+  for cutoff in cutoffs[1..] {
+    expected = all.filter(peak => peak.height >= cutoff * (1.0 - 2e-6))
+    found = predict(formula, natural, Settings { ..settings, cutoff }).peaks
+    expect found.size == expected.size
+    for i, peak in expected {
+      expect found[i].mz.is_near(peak.mz, 1e-4 * peak.mz / resolution)
+      expect found[i].probability.is_near(peak.probability, 1e-6 * peak.probability)
+    }
+  }
+}
+
+// With bins that began at the lightest line left, the peak of 22% at 829.085 was lost at 1e-6.
+test "pruning the lightest lines doesn't move the bins" {
+  expect_same_peaks("C23H41N8O8SSn2", 355_163.0, [1e-12, 1e-6, 0.1])
+}

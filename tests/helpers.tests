@@ -1,0 +1,45 @@
+// Real elements, whose isotopes give the fine structure that made-up ones lack.
+
+import ../src/elements { Element, Isotope }
+
+fn isotope(mass: F64, abundance: F64) -> Isotope { Isotope { mass, abundance } }
+
+pub const natural: [Element; 8] = [
+  Element { symbol: "H", isotopes: [isotope(1.00782503, 0.999885), isotope(2.01410178, 0.000115)] },
+  Element { symbol: "C", isotopes: [isotope(12.0, 0.9893), isotope(13.00335484, 0.0107)] },
+  Element { symbol: "N", isotopes: [isotope(14.003074, 0.99636), isotope(15.0001089, 0.00364)] },
+  Element {
+    symbol: "O",
+    isotopes: [
+      isotope(15.99491462, 0.99757),
+      isotope(16.99913176, 0.00038),
+      isotope(17.99915961, 0.00205),
+    ],
+  },
+  Element {
+    symbol: "S",
+    isotopes: [
+      isotope(31.97207117, 0.9499),
+      isotope(32.97145891, 0.0075),
+      isotope(33.967867, 0.0425),
+      isotope(35.96708071, 0.0001),
+    ],
+  },
+  Element { symbol: "Cl", isotopes: [isotope(34.96885268, 0.7576), isotope(36.9659026, 0.2424)] },
+  Element { symbol: "Br", isotopes: [isotope(78.9183376, 0.5069), isotope(80.9162897, 0.4931)] },
+  Element {
+    symbol: "Sn",
+    isotopes: [
+      isotope(111.904824, 0.0097),
+      isotope(113.902783, 0.0066),
+      isotope(114.903345, 0.0034),
+      isotope(115.901743, 0.1454),
+      isotope(116.902954, 0.0768),
+      isotope(117.901607, 0.2422),
+      isotope(118.903311, 0.0859),
+      isotope(119.902202, 0.3258),
+      isotope(121.903444, 0.0463),
+      isotope(123.905277, 0.0579),
+    ],
+  },
+]
