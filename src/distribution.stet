@@ -13,6 +13,13 @@ pub data Part { isotopes: List<Isotope>, count: Int } where count >= 1
 // The lines are sorted by mass. Their probabilities and `pruned` add up to 1.
 pub data Distribution { lines: List<Line>, pruned: F64 = 0.0 }
 
+// No cutoff prunes a line that's this likely.
+const never_pruned = 1e-6
+
+// The size by which the steps are planned. Other steps would bin the lines differently, so it only
+// counts lines that are there at every cutoff.
+fn Distribution.bulk(self) -> Int { @lines.count(line => line.probability >= never_pruned) }
+
 // `loss` is how much probability may be pruned. `blur` is how far binning may move a mass, in
 // daltons, as the root of the sum of the squares of the bins that it passes through.
 pub data Allowance { loss: F64, blur: F64 }
@@ -41,7 +48,7 @@ pub fn of_molecule(parts: [Part], allowance: Allowance, edit budget: Budget) -> 
   // A step costs the product of two sizes, and the running total soon fills all of its bins. So the
   // longest lists go first, while it's still short.
   var pieces = parts.map(part => of_part(part, each_step, edit budget))
-  pieces.sort_by(piece => -piece.lines.size)
+  pieces.sort_by(piece => -piece.bulk())
 
   var whole = Distribution { lines: [Line { mass: 0.0, probability: 1.0 }] }
   for piece in pieces { whole = combine(whole, piece, each_step, edit budget) }
@@ -78,9 +85,7 @@ fn doubled(
 ) -> Distribution {
   // That takes more steps, so it needs narrower bins, and the list grows as it goes.
   pairs_per_line = F64(count) * F64(atom.lines.size) * F64(count).sqrt() * growth_in_doubling
-  if pairs_per_line >= F64(piece.lines.size) {
-    return combine(piece, piece, allowance, edit budget)
-  }
+  if pairs_per_line >= F64(piece.bulk()) { return combine(piece, piece, allowance, edit budget) }
 
   // The last step goes back to the usual bins, so that later steps get a list of the usual size.
   half = allowance.split(2)

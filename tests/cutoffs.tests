@@ -22,3 +22,9 @@ fn expect_same_peaks(formula: Str, resolution: F64, cutoffs: [F64]) {
 test "pruning the lightest lines doesn't move the bins" {
   expect_same_peaks("C23H41N8O8SSn2", 355_163.0, [1e-12, 1e-6, 0.1])
 }
+
+// The first lost a peak of 9% when the steps were planned by the lists' full sizes.
+test "pruning doesn't change the order of the steps" {
+  expect_same_peaks("C10H17NOCl6", 385.0, [1e-12, 1e-8, 0.01])
+  expect_same_peaks("C33N12O5S6Cl5Sn", 1122.0, [1e-12, 0.5])
+}
