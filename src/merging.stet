@@ -31,19 +31,41 @@ pub fn Instrument.separates(self, lighter: F64, heavier: F64) -> Bool {
 pub fn merge(lines: [Line], instrument: Instrument) -> List<Line> {
   claim every i in 1..result.size { instrument.separates(result[i - 1].mass, result[i].mass) }
 
-  humps = find_humps(lines, instrument)
-  is_joined = join_ripples(lines, humps, instrument)
-
+  is_start = find_starts(lines, instrument)
   var groups = List<Line>()
-  for at, hump in humps {
-    if is_joined[at] {
-      absorb(edit groups[groups.size - 1], hump.total)
-    } else {
-      groups.push(hump.total)
-    }
+  for at, line in lines {
+    if is_start[at] { groups.push(line) } else { absorb(edit groups[groups.size - 1], line) }
   }
 
   merge_close_centers(groups, instrument)
+}
+
+// Returns whether each line is the first one after a valley.
+fn find_starts(lines: [Line], instrument: Instrument) -> List<Bool> {
+  var visible = List<Line>(), indexes = List<Size>()
+  for at, line in lines {
+    if is_drowned(lines, at, instrument) { continue }
+    visible.push(line)
+    indexes.push(at)
+  }
+
+  humps = find_humps(visible, instrument)
+  var is_start = List.filled(lines.size, false)
+  for at, is_joined in join_ripples(visible, humps, instrument) {
+    is_start[indexes[humps[at].first]] = not is_joined
+  }
+
+  is_start
+}
+
+// A line is drowned if it's under this fraction of the lines within a width of it, on each side.
+const drowned_fraction = 1e-6
+
+// The signal is only looked at where there's a line, so even one that adds nothing to it could tip
+// a close call. Whether such a line was pruned depends on the cutoff, so it gets no say.
+fn is_drowned(lines: [Line], at: Size, instrument: Instrument) -> Bool {
+  signal = signal_at(lines, at, instrument)
+  lines[at].probability < drowned_fraction * min(signal.weight_before, signal.weight_after)
 }
 
 // What the lines within one width of a line add up to there.
@@ -74,7 +96,7 @@ fn overlap(lighter: F64, heavier: F64, instrument: Instrument) -> F64 {
 }
 
 // The lines between two dips in the signal. `first`, `last` and `top` are indexes of lines.
-type Hump { total: Line, first: Size, last: Size, top: Size, top_height: F64 }
+type Hump { first: Size, last: Size, top: Size, top_height: F64 }
 
 fn find_humps(lines: [Line], instrument: Instrument) -> List<Hump> {
   var humps = List<Hump>(), was_falling = true
@@ -85,10 +107,9 @@ fn find_humps(lines: [Line], instrument: Instrument) -> List<Hump> {
     // has more weight. Between two lines it can turn upward, but never downward.
     was_rising = signal.weight_after + line.probability > signal.weight_before
     if was_falling and was_rising {
-      humps.push(Hump { total: line, first: at, last: at, top: at, top_height: signal.height })
+      humps.push(Hump { first: at, last: at, top: at, top_height: signal.height })
     } else {
       edit hump = humps[humps.size - 1]
-      absorb(edit hump.total, line)
       hump.last = at
       if signal.height > hump.top_height { (hump.top, hump.top_height) = (at, signal.height) }
     }

@@ -28,3 +28,7 @@ test "pruning doesn't change the order of the steps" {
   expect_same_peaks("C10H17NOCl6", 385.0, [1e-12, 1e-8, 0.01])
   expect_same_peaks("C33N12O5S6Cl5Sn", 1122.0, [1e-12, 0.5])
 }
+
+test "a line that's faint enough to be pruned doesn't decide where the valleys are" {
+  expect_same_peaks("C57H42N10O12S7", 549_059.0, [1e-12, 1e-8])
+}
