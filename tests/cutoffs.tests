@@ -1,7 +1,8 @@
 // The cutoff only chooses among the peaks, and doesn't change how the lines are grouped into them.
 
+import random
 import ../isotopes { Settings, predict }
-import ./helpers { natural }
+import ./helpers { draw_counts, draw_resolution, formula_of, natural }
 
 // Expects each higher cutoff to give just the peaks of the lowest that reach it.
 fn expect_same_peaks(formula: Str, resolution: F64, cutoffs: [F64]) {
@@ -31,4 +32,11 @@ test "pruning doesn't change the order of the steps" {
 
 test "a line that's faint enough to be pruned doesn't decide where the valleys are" {
   expect_same_peaks("C57H42N10O12S7", 549_059.0, [1e-12, 1e-8])
+}
+
+test "any small molecule has the same peaks at every cutoff that they reach" (seed: u64) {
+  var rng = random.new(seed)
+  counts = draw_counts(edit rng, 5000.0)
+  resolution = draw_resolution(edit rng, counts)
+  expect_same_peaks(formula_of(counts), resolution, [0.0, 1e-8, 1e-4, 0.01, 0.5, 1.0])
 }

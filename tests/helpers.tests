@@ -1,5 +1,6 @@
-// Real elements, whose isotopes give the fine structure that made-up ones lack.
+// Real elements, whose isotopes give a fine structure, and small molecules that are made of them.
 
+import random
 import ../src/elements { Element, Isotope }
 
 fn isotope(mass: F64, abundance: F64) -> Isotope { Isotope { mass, abundance } }
@@ -43,3 +44,35 @@ pub const natural: [Element; 8] = [
     ],
   },
 ]
+
+// Returns a number of atoms for each of the `natural` elements, with at most `max_lines` ways to
+// choose their isotopes.
+pub fn draw_counts(edit rng: random.Rng, max_lines: F64) -> List<Int> {
+  most = [20, 60, 12, 8, 5, 8, 5, 2]
+  loop {
+    counts = most.map(limit => if rng.below(2) == 0 { 0 } else { 1 + rng.below(limit) })
+    var lines = 1.0
+    for i, count in counts {
+      for k in 1..natural[i].isotopes.size { lines *= F64(count + k) / F64(k) }
+    }
+
+    if 1.0 < lines <= max_lines { return counts }
+  }
+}
+
+pub fn formula_of(counts: [Int]) -> Text {
+  var formula = ""
+  for i, count in counts {
+    if count > 0 { formula.add("{natural[i].symbol.utf8_lossy()}{count}") }
+  }
+
+  formula
+}
+
+// Returns a resolution that partly merges the fine structure, or now and then the whole daltons.
+pub fn draw_resolution(edit rng: random.Rng, counts: [Int]) -> F64 {
+  var lightest = 0.0
+  for i, count in counts { lightest += F64(count) * natural[i].isotopes[0].mass }
+  decades = if rng.below(4) == 0 { rng.float() - 0.4 } else { 2.0 * rng.float() - 3.5 }
+  max(lightest / (10.0).pow(decades), 1.0)
+}
