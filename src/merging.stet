@@ -42,14 +42,16 @@ pub fn merge(lines: [Line], instrument: Instrument) -> List<Line> {
 
 // Returns whether each line is the first one after a valley.
 fn find_starts(lines: [Line], instrument: Instrument) -> List<Bool> {
-  var visible = List<Line>(), indexes = List<Size>()
+  var visible = List<Line>(), signals = List<Signal>(), indexes = List<Size>()
   for at, line in lines {
-    if is_drowned(lines, at, instrument) { continue }
+    signal = signal_at(lines, at, instrument)
+    if is_drowned(line, signal) { continue }
     visible.push(line)
+    signals.push(signal)
     indexes.push(at)
   }
 
-  humps = find_humps(visible, instrument)
+  humps = find_humps(visible, signals)
   var is_start = List.filled(lines.size, false)
   for at, is_joined in join_ripples(visible, humps, instrument) {
     is_start[indexes[humps[at].first]] = not is_joined
@@ -63,9 +65,8 @@ const drowned_fraction = 1e-6
 
 // The signal is only looked at where there's a line, so even one that adds nothing to it could tip
 // a close call. Whether such a line was pruned depends on the cutoff, so it gets no say.
-fn is_drowned(lines: [Line], at: Size, instrument: Instrument) -> Bool {
-  signal = signal_at(lines, at, instrument)
-  lines[at].probability < drowned_fraction * min(signal.weight_before, signal.weight_after)
+fn is_drowned(line: Line, signal: Signal) -> Bool {
+  line.probability < drowned_fraction * min(signal.weight_before, signal.weight_after)
 }
 
 // What the lines within one width of a line add up to there.
@@ -98,10 +99,12 @@ fn overlap(lighter: F64, heavier: F64, instrument: Instrument) -> F64 {
 // The lines between two dips in the signal. `first`, `last` and `top` are indexes of lines.
 type Hump { first: Size, last: Size, top: Size, top_height: F64 }
 
-fn find_humps(lines: [Line], instrument: Instrument) -> List<Hump> {
+fn find_humps(lines: [Line], signals: [Signal]) -> List<Hump> {
+  require signals.size == lines.size
+
   var humps = List<Hump>(), was_falling = true
   for at, line in lines {
-    signal = signal_at(lines, at, instrument)
+    signal = signals[at]
 
     // All triangles have the same slope for their weight, so the signal rises toward the side that
     // has more weight. Between two lines it can turn upward, but never downward.
