@@ -52,6 +52,11 @@ const pruning_margin = 1e-6
 // The formula needs no zero byte after it. Only the elements that it names are checked, and nothing
 // is kept from the arguments.
 export fn predict(formula: [u8], elements: [Element], settings: Settings) -> Cluster fails Problem {
+  // A formula is refused exactly when it has a mistake, and the error points to the first one.
+  spec first_mistake = parser.first_mistake(formula, elements, 0)
+  claim (fails :bad_formula(_)) == (first_mistake is not none)
+  claim if fails :bad_formula(mistake) { parser.points_to(mistake, first_mistake) }
+
   claim if succeeds { parser.is_well_formed(formula) }
   claim if fails :bad_formula(mistake) { parser.is_true_of(mistake, formula, elements) }
 
@@ -88,14 +93,40 @@ export fn predict(formula: [u8], elements: [Element], settings: Settings) -> Clu
 
 // The parts are in the table's order, so every way to write a formula gives the very same answer.
 fn read_parts(formula: [u8], elements: [Element]) -> List<Part> fails Problem {
+  // Each element that the formula names has one part, with its own isotopes and all of its atoms.
+  claim if succeeds {
+    are_parts_of(result, formula, elements, elements.size) and not result.is_empty()
+  }
+
   atoms = parser.parse(formula, elements) catch mistake { fail :bad_formula(mistake) }
   var parts = List<Part>()
-  for index in atoms.keys().sorted() {
+  for index in 0..elements.size {
+    invariant are_parts_of(parts, formula, elements, index)
+    invariant if parts.is_empty() {
+      every element, _ in atoms { element >= index }
+    }
+
+    count = atoms.get(index) else continue
     isotopes = checked_isotopes(elements, index) catch flaw { fail :bad_table(flaw) }
-    parts.push(Part { isotopes, count: atoms[index] })
+    parts.push(Part { isotopes, count })
   }
 
   parts
+}
+
+// Whether these are the formula's parts, for the first `size` elements of the table.
+spec fn are_parts_of(parts: [Part], formula: [u8], elements: [Element], size: Int) -> Bool {
+  require 0 <= size <= elements.size <= 1 << 48
+  decreases size
+
+  if size == 0 { return parts.is_empty() }
+  count = parser.atoms_of(size - 1, formula, elements, formula.size)
+  if count == 0 { return are_parts_of(parts, formula, elements, size - 1) }
+  parts.last() is some(part)
+    and part.count == count
+    and (checked_isotopes(elements, size - 1) returns isotopes
+      and identical(part.isotopes, isotopes))
+    and are_parts_of(parts[..parts.size - 1], formula, elements, size - 1)
 }
 
 // The cutoff is relative to the tallest peak, which isn't known yet, so this uses a lower bound. By

@@ -3,6 +3,8 @@
 //     formula = term, { term }
 //     term    = (symbol | "(", formula, ")"), [ count ]
 
+part formula_rules
+
 import ./elements { Element }
 
 pub table MistakeKind  | message: Str {
@@ -29,72 +31,18 @@ type OpenGroup { start: Size, before: Composition }
 const small_letters = ascii_set_where(c => c is 'a'..='z')
 const digits = ascii_set_where(c => c is '0'..='9')
 
-// The grammar again, as what each byte may follow.
-spec fn fits(text: [u8], at: Int) -> Bool {
-  require 0 <= at < text.size
-
-  before: u8 = if at == 0 { '(' } else { text[at - 1] }
-  match text[at] {
-    'A'..='Z' | '(' => true
-    'a'..='z' => before is 'A'..='Z' | 'a'..='z'
-    '0' => before is '0'..='9'
-    '1'..='9' | ')' => before != '('
-    else => false
-  }
-}
-
-// How many groups are open after the first `size` bytes.
-spec fn depth(text: [u8], size: Int) -> Int {
-  require 0 <= size <= text.size
-
-  if size == 0 { return 0 }
-  depth(text, size - 1) + Int(text[size - 1] == '(') - Int(text[size - 1] == ')')
-}
-
-proof fn depth_is_kept(text: [u8], start: Int, end: Int) {
-  require 0 <= start <= end <= text.size
-  require every at in start..end { text[at] is not '(' | ')' }
-  claim depth(text, end) == depth(text, start)
-  decreases end
-
-  if start < end { depth_is_kept(text, start, end - 1) }
-}
-
-spec fn is_sound_at(text: [u8], at: Int) -> Bool {
-  require 0 <= at < text.size
-
-  fits(text, at) and (text[at] != ')' or depth(text, at) > 0)
-}
-
-pub spec fn is_well_formed(text: [u8]) -> Bool {
-  text.size > 0
-    and depth(text, text.size) == 0
-    and every at in 0..text.size { is_sound_at(text, at) }
-}
-
-// Whether the mistake is really there, in the bytes that it points to.
-pub spec fn is_true_of(mistake: Mistake, text: [u8], elements: [Element]) -> Bool {
-  (start, end) = (mistake.start, mistake.start + mistake.size)
-  if mistake.kind is :empty_formula { return text.size == 0 and start == 0 and end == 0 }
-  if not 0 <= start < end <= text.size { return false }
-
-  match mistake.kind {
-    :unexpected_character => not fits(text, start)
-    :unknown_element => text[start] is 'A'..='Z'
-      and (every at in start + 1..end { text[at] is 'a'..='z' })
-      and (end == text.size or text[end] is not 'a'..='z')
-      and every element in elements { element.symbol != text[start..end] }
-    :bad_count => text[start] == '0' and not fits(text, start)
-    :empty_group => end == start + 2 and text[start] == '(' and text[start + 1] == ')'
-    :unopened_group => text[start] == ')' and depth(text, start) == 0
-    :unclosed_group => text[start] == '(' and depth(text, text.size) > 0
-    :empty_formula | :too_many_atoms => true
-  }
-}
-
 // Fails at the first mistake that it meets, reading from the left. Open groups are kept in a list,
 // since a recursion would let a deeply nested formula overflow the caller's stack.
 pub fn parse(text: [u8], elements: [Element]) -> Composition fails Mistake {
+  // It gives the exact counts if there's no mistake, and otherwise the first mistake's exact bytes.
+  claim if succeeds {
+    is_count_of(result, text, elements, text.size) and not result.is_empty()
+  }
+
+  claim if succeeds { first_mistake(text, elements, 0) is none }
+  claim if fails found { points_to(found, first_mistake(text, elements, 0)) }
+
+  // It never guesses at a formula that breaks the grammar, or blames bytes that aren't at fault.
   claim if succeeds { is_well_formed(text) }
   claim if fails found { is_true_of(found, text, elements) }
   claim never panics
@@ -116,14 +64,17 @@ pub fn parse(text: [u8], elements: [Element]) -> Composition fails Mistake {
       text[at] is not 'a'..='z'
     }
 
+    invariant first_mistake(text, elements, at) == first_mistake(text, elements, 0)
+    invariant is_count_of(atoms, text, elements, at)
+    invariant if at > 0 and text[at - 1] != '(' { not atoms.is_empty() }
+    invariant every level, group in groups { group.start == opener(text, at, level) }
+    invariant every group in groups { is_count_of(group.before, text, elements, group.start) }
+
     spec start = at
     match text[at] {
       'A'..='Z' => {
-        end = text.skip(at + 1, small_letters)
-        element = elements.find_where(each => each.symbol == text[at..end])
-          else fail mistake(:unknown_element, at, end)
-        at = add_term(edit atoms, Map.of_pairs([(element, 1)]), text, at, end)
-        proof depth_is_kept(text, start, at)
+        at = add_symbol(edit atoms, text, elements, at)
+        proof tail_changes_nothing(text, elements, start + 1, at)
       }
       '(' => {
         groups.push(OpenGroup { start: at, before: replace(edit atoms, Composition()) })
@@ -133,8 +84,8 @@ pub fn parse(text: [u8], elements: [Element]) -> Composition fails Mistake {
         group = groups.pop() else fail mistake(:unopened_group, at, at + 1)
         if group.start == at - 1 { fail mistake(:empty_group, group.start, at + 1) }
         inside = replace(edit atoms, take group.before)
-        at = add_term(edit atoms, inside, text, group.start, at + 1)
-        proof depth_is_kept(text, start + 1, at)
+        at = add_group(edit atoms, inside, text, elements, group.start, at)
+        proof tail_changes_nothing(text, elements, start + 1, at)
       }
       else => {
         size = if text.decode_char(at) is some((_, char_size)) { char_size } else { 1 }
@@ -147,12 +98,100 @@ pub fn parse(text: [u8], elements: [Element]) -> Composition fails Mistake {
   atoms
 }
 
+// Adds the atoms of the symbol that begins at `at`, and returns where its count ends.
+fn add_symbol(edit atoms: Composition, text: [u8], elements: [Element], at: Size) -> Size
+    fails Mistake {
+  require at < text.size
+  proved require text[at] is 'A'..='Z' and is_count_of(atoms, text, elements, at)
+  claim if succeeds { is_term_end(text, at, result) }
+  claim if succeeds {
+    is_count_of(atoms, text, elements, at + 1) and not atoms.is_empty()
+  }
+
+  claim if succeeds { mistake_at(text, elements, at) is none }
+  claim if fails found { points_to(found, mistake_at(text, elements, at)) }
+  claim if fails found { is_true_of(found, text, elements) }
+
+  end = text.skip(at + 1, small_letters)
+  element = elements.find_where(each => each.symbol == text[at..end])
+    else fail mistake(:unknown_element, at, end)
+  prove element_at(text, elements, at) == element
+  term: Composition = Map.of_pairs([(element, 1)])
+  prove every other in 0..elements.size {
+    atoms_of(other, text, elements, at + 1)
+      == number_in(atoms, other) + if other == element { count_at(text, end) } else { 0 }
+  }
+
+  prove has_too_many(text, elements, at + 1)
+    == (number_in(atoms, element) + count_at(text, end) >= 1 << 63)
+  prove (any other, number in term {
+    number_in(atoms, other) + number * count_at(text, end) >= 1 << 63
+  }) == has_too_many(text, elements, at + 1)
+
+  add_term(edit atoms, term, text, at, end)
+}
+
+// Adds the atoms `inside` the group that opens at `start` and closes at `at`, and returns where its
+// count ends.
+fn add_group(
+  edit atoms: Composition,
+  inside: Composition,
+  text: [u8],
+  elements: [Element],
+  start: Size,
+  at: Size,
+) -> Size fails Mistake {
+  require start < at < text.size
+  proved require text[at] == ')' and text[at - 1] != '(' and depth(text, at) > 0
+  proved require start == innermost_opener(text, at) and is_count_of(atoms, text, elements, start)
+  proved require is_count_of(inside, text, elements, at) and not inside.is_empty()
+  claim if succeeds { is_term_end(text, at, result) }
+  claim if succeeds {
+    is_count_of(atoms, text, elements, at + 1) and not atoms.is_empty()
+  }
+
+  claim if succeeds { mistake_at(text, elements, at) is none }
+  claim if fails found { points_to(found, mistake_at(text, elements, at)) }
+  claim if fails found { is_true_of(found, text, elements) }
+
+  prove every element in 0..elements.size {
+    atoms_of(element, text, elements, at + 1)
+      == number_in(atoms, element) + number_in(inside, element) * count_at(text, at + 1)
+  }
+
+  add_term(edit atoms, inside, text, start, at + 1)
+}
+
 // Adds the atoms of the symbol or group at `start..end`, times the count that follows it. Returns
 // where that count ends.
 fn add_term(edit atoms: Composition, term: Composition, text: [u8], start: Size, end: Size) -> Size
     fails Mistake {
   require start < end <= text.size
   proved require text[end - 1] != '(' and text[end - 1] is not '0'..='9'
+  proved require not term.is_empty() and every _, number in term { number >= 1 }
+  proved require every _, number in atoms { number >= 1 }
+  spec times = count_at(text, end)
+  spec before = old atoms
+  spec is_too_many = any element, number in term {
+    number_in(before, element) + number * times >= 1 << 63
+  }
+
+  claim if succeeds { count_mistake(text, start, end, is_too_many) is none }
+  claim if fails found {
+    points_to(found, count_mistake(text, start, end, is_too_many))
+  }
+
+  claim if succeeds {
+    every element: Size {
+      number_in(atoms, element) == number_in(before, element) + number_in(term, element) * times
+    }
+  }
+
+  claim if succeeds {
+    every element, number in atoms { number >= 1 and (before.has(element) or term.has(element)) }
+  }
+
+  claim if succeeds { not atoms.is_empty() }
   claim if succeeds { end <= result <= text.size }
   claim if succeeds {
     every at in end..result { text[at] is '0'..='9' and fits(text, at) }
@@ -175,7 +214,20 @@ fn add_term(edit atoms: Composition, term: Composition, text: [u8], start: Size,
     text[end..count_end].parse_digits(10) else fail too_many
   }
 
+  prove count == times
+  prove count >= 1 by {
+    if count_end > end { count_is_positive(text[end..count_end]) }
+  }
+
   for element, number in term {
+    invariant every other: Size {
+      number_in(atoms, other)
+        == number_in(before, other)
+          + if _rest.has(other) { 0 } else { number_in(term, other) * count }
+    }
+
+    invariant every other, n in atoms { n >= 1 and (before.has(other) or term.has(other)) }
+
     added = number.checked_mul(count) else fail too_many
     edit total = atoms.get_or_insert(element, 0)
     total = total.checked_add(added) else fail too_many
