@@ -9,6 +9,8 @@
 // A row of lines that are each too close to the next gives a rippled signal, so a dip alone doesn't
 // part two peaks. That takes a valley, which is a low stretch at least a width across.
 
+part merging_rules
+
 import ./convolution { Line }
 
 pub data Instrument { resolution: F64 }
@@ -23,6 +25,15 @@ const rounding_slack = 1e-14
 pub fn Instrument.width_at(self, mass: F64) -> F64 { mass * (1.0 / @resolution - rounding_slack) }
 
 pub fn Instrument.separates(self, lighter: F64, heavier: F64) -> Bool {
+  // A gap of m/R is separated, and one that's narrower by more than rounding isn't.
+  claim if 1e-20 <= lighter <= heavier <= 1e20 and @is_valid() {
+    if result {
+      heavier - lighter >= lighter / @resolution - 2e-14 * lighter
+    } else {
+      heavier - lighter < lighter / @resolution
+    }
+  }
+
   heavier - lighter >= @width_at(lighter)
 }
 
@@ -31,13 +42,16 @@ pub fn Instrument.separates(self, lighter: F64, heavier: F64) -> Bool {
 pub fn merge(lines: [Line], instrument: Instrument) -> List<Line> {
   claim every i in 1..result.size { instrument.separates(result[i - 1].mass, result[i].mass) }
 
-  is_start = find_starts(lines, instrument)
-  var groups = List<Line>()
-  for at, line in lines {
-    if is_start[at] { groups.push(line) } else { absorb(edit groups[groups.size - 1], line) }
+  // Every line is in just one peak, and no peak reaches across a gap that can be separated.
+  claim is_merged_from(result, lines, instrument)
+  claim if is_within_a_width(lines, instrument) { result.size == 1 }
+
+  peaks = gather(lines, find_starts(lines, instrument), instrument)
+  prove if is_within_a_width(lines, instrument) { peaks.size == 1 } by {
+    close_lines_are_one_peak(peaks, lines, instrument)
   }
 
-  merge_close_centers(groups, instrument)
+  peaks
 }
 
 // Returns whether each line is the first one after a valley.
@@ -259,24 +273,64 @@ fn are_apart(lines: [Line], a: Size, b: Size, instrument: Instrument) -> Bool {
   instrument.separates(lines[min(a, b)].mass, lines[max(a, b)].mass)
 }
 
-// Two lopsided humps can have their tops a width apart, and their centers closer than that.
-fn merge_close_centers(groups: [Line], instrument: Instrument) -> List<Line> {
-  var peaks = List<Line>()
-  for group in groups {
-    var peak = group
+// Makes a peak of the lines from each start to the next. Its claims hold whatever the starts are,
+// so the search for valleys can change without a new proof.
+fn gather(lines: [Line], is_start: [Bool], instrument: Instrument) -> List<Line> {
+  require is_start.size == lines.size
+  claim every i in 1..result.size { instrument.separates(result[i - 1].mass, result[i].mass) }
+  claim is_merged_from(result, lines, instrument)
+
+  var peaks = List<Line>(), cuts: List<Size> = [0]
+  for at in 0..lines.size {
+    invariant are_peaks_of(peaks, lines, cuts, instrument)
+    invariant every i in 1..peaks.size { instrument.separates(peaks[i - 1].mass, peaks[i].mass) }
+    invariant cuts[peaks.size] <= at and (at < lines.size or cuts[peaks.size] == at)
+    invariant is_unbroken(lines, cuts[peaks.size], min(at + 1, lines.size), instrument)
+
+    end = at + 1
+    if end < lines.size and not is_start[end] and not are_apart(lines, at, end, instrument) {
+      continue
+    }
+
+    // Two lopsided humps can have their tops a width apart, and their centers closer than that.
+    var peak = total_of(lines[cuts[peaks.size]..end])
     while peaks.last() is some(last) and not instrument.separates(last.mass, peak.mass) {
-      absorb(edit peak, last)
+      invariant are_peaks_of(peaks, lines, cuts, instrument)
+      invariant every i in 1..peaks.size { instrument.separates(peaks[i - 1].mass, peaks[i].mass) }
+      invariant is_peak_of(peak, lines, cuts[peaks.size], end, instrument)
+
+      proof close_peaks_have_no_gap(
+        last,
+        peak,
+        lines,
+        cuts[peaks.size - 1],
+        cuts[peaks.size],
+        end,
+        instrument,
+      )
       _ = peaks.pop()
+      _ = cuts.pop()
+      peak = total_of(lines[cuts[peaks.size]..end])
     }
 
     peaks.push(peak)
+    cuts.push(end)
   }
 
+  prove are_peaks_of(peaks, lines, cuts, instrument) and cuts[peaks.size] == lines.size
   peaks
 }
 
-// Adds a line's probability to a peak, and moves the peak to their weighted center.
-fn absorb(edit peak: Line, line: Line) {
-  peak.probability += line.probability
-  peak.mass += (line.mass - peak.mass) * (line.probability / peak.probability)
+// Returns one line with all the probability of a run, at its weighted center.
+fn total_of(run: [Line]) -> Line {
+  require not run.is_empty()
+  claim is_total_of(result, run)
+
+  (lightest, heaviest) = (run[0].mass, run[run.size - 1].mass)
+  probability = run.sum(line => line.probability)
+  center = lightest + run.sum(line => (line.mass - lightest) * (line.probability / probability))
+
+  // Rounding mustn't take the center past an end of the run, and so narrow the gap beside it.
+  mass = if center > heaviest { heaviest } else if center >= lightest { center } else { lightest }
+  Line { mass, probability }
 }

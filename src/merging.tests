@@ -117,7 +117,7 @@ test "peaks that can be separated stay apart when their fringes touch" {
 
 test "humps whose centers are under a width apart are merged" {
   groups = [0.0, 1.1, 1.5].map(offset => Line { mass: 1000.0 + offset, probability: 1.0 })
-  expect merge_close_centers(groups, instrument).size == 2
+  expect gather(groups, [true; 3], instrument).size == 2
   expect merged([(0.0, 4.0), (0.3, 3.0), (0.8, 3.0), (1.1, 4.0)]) == [(0.55, 14.0)]
 }
 
