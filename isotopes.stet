@@ -1,7 +1,9 @@
 // Predicts the cluster of peaks that a chemical formula gives in a mass spectrometer.
 
+part src/prediction_rules
+
 import ./src/convolution { Line }
-import ./src/distribution { Allowance, Budget, Part }
+import ./src/distribution { Allowance, Budget, Distribution, Part }
 import ./src/elements { Element, Flaw, checked_isotopes }
 import ./src/formula as parser { Mistake }
 import ./src/merging { Instrument }
@@ -65,6 +67,26 @@ export fn predict(formula: [u8], elements: [Element], settings: Settings) -> Clu
     mistake.kind is :unknown_element | :too_many_atoms
   }
 
+  // The ion's lines are merged, and then each peak is either returned or counted as discarded.
+  // - That those lines are the molecule's true ones, less what was pruned, is only tested.
+  claim if succeeds {
+    ion_of(formula, elements, settings) returns ion and is_cluster_of(result, ion, settings)
+  }
+
+  // No peak is under the cutoff by more than two parts in a million, or too close to the next.
+  claim if succeeds {
+    every peak in result.peaks { is_kept(peak.height, settings.cutoff) }
+  }
+
+  claim if succeeds {
+    are_separated(result.peaks, Instrument { resolution: settings.resolution })
+  }
+
+  cluster_of(ion_of(formula, elements, settings), settings)
+}
+
+// Checks the arguments, and returns the ion's lines by their m/z.
+fn ion_of(formula: [u8], elements: [Element], settings: Settings) -> Distribution fails Problem {
   parts = read_parts(formula, elements)
   if not 1.0 <= settings.resolution <= max_resolution { fail :bad_setting(:resolution) }
   if not 0.0 <= settings.cutoff <= 1.0 { fail :bad_setting(:cutoff) }
@@ -86,9 +108,22 @@ export fn predict(formula: [u8], elements: [Element], settings: Settings) -> Clu
 
   charges = max(F64(settings.charge).abs(), 1.0)
   for edit line in whole.lines { line.mass = (line.mass - electrons) / charges }
-  merged = merging.merge(whole.lines, instrument)
+  whole
+}
+
+fn cluster_of(ion: Distribution, settings: Settings) -> Cluster {
+  require 0.0 <= settings.cutoff <= 1.0
+  claim is_cluster_of(result, ion, settings)
+  claim every peak in result.peaks { is_kept(peak.height, settings.cutoff) }
+  claim if 1.0 <= settings.resolution <= max_resolution {
+    are_separated(result.peaks, Instrument { resolution: settings.resolution })
+  }
+
+  instrument = Instrument { resolution: settings.resolution }
+  merged = merging.merge(ion.lines, instrument)
   tallest = merged.max_by(line => line.probability) else panic("pruning keeps the likeliest line")
-  apply_cutoff(merged, settings.cutoff, tallest.probability, whole.pruned)
+  proof kept_peaks_are_separated(merged, settings.cutoff, tallest.probability, instrument)
+  apply_cutoff(merged, settings.cutoff, tallest.probability, ion.pruned)
 }
 
 // The parts are in the table's order, so every way to write a formula gives the very same answer.
@@ -112,21 +147,6 @@ fn read_parts(formula: [u8], elements: [Element]) -> List<Part> fails Problem {
   }
 
   parts
-}
-
-// Whether these are the formula's parts, for the first `size` elements of the table.
-spec fn are_parts_of(parts: [Part], formula: [u8], elements: [Element], size: Int) -> Bool {
-  require 0 <= size <= elements.size <= 1 << 48
-  decreases size
-
-  if size == 0 { return parts.is_empty() }
-  count = parser.atoms_of(size - 1, formula, elements, formula.size)
-  if count == 0 { return are_parts_of(parts, formula, elements, size - 1) }
-  parts.last() is some(part)
-    and part.count == count
-    and (checked_isotopes(elements, size - 1) returns isotopes
-      and identical(part.isotopes, isotopes))
-    and are_parts_of(parts[..parts.size - 1], formula, elements, size - 1)
 }
 
 // The cutoff is relative to the tallest peak, which isn't known yet, so this uses a lower bound. By
@@ -154,8 +174,14 @@ fn apply_cutoff(merged: [Line], cutoff: F64, tallest: F64, pruned: F64) -> Clust
     }
   }
 
+  claim identical(result.peaks, kept_peaks(merged, cutoff, tallest))
+  claim identical(result.discarded, discarded_of(merged, cutoff, tallest, pruned))
+
   var cluster = Cluster { peaks: [], discarded: pruned }
-  for line in merged {
+  for at, line in merged {
+    invariant identical(cluster.peaks, kept_peaks(merged[..at], cutoff, tallest))
+    invariant identical(cluster.discarded, discarded_of(merged[..at], cutoff, tallest, pruned))
+
     height = line.probability / tallest
     if height >= cutoff * (1.0 - 2.0 * pruning_margin) {
       cluster.peaks.push(Peak { mz: line.mass, probability: line.probability, height })

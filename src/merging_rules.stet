@@ -116,3 +116,17 @@ proof fn wider_gap_is_separated(
   prove high - low <= higher - low
   prove higher - low <= higher - lower
 }
+
+pub proof fn gaps_add_up(low: F64, middle: F64, high: F64, instrument: Instrument) {
+  require instrument.is_valid(), low > 0.0, instrument.separates(middle, high)
+  claim if instrument.separates(low, middle) { instrument.separates(low, high) }
+
+  if instrument.separates(low, middle) {
+    prove 0.0 < 1.0 / instrument.resolution - rounding_slack <= 1.0
+    prove instrument.width_at(low) >= 0.0
+    prove middle >= low
+    prove instrument.width_at(middle) >= 0.0
+    prove high >= middle
+    prove high - low >= middle - low
+  }
+}

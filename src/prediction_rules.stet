@@ -1,0 +1,93 @@
+// What a prediction is made of. Only claims use this.
+
+part of isotopes
+
+// Whether these are the formula's parts, for the first `size` elements of the table.
+spec fn are_parts_of(parts: [Part], formula: [u8], elements: [Element], size: Int) -> Bool {
+  require 0 <= size <= elements.size <= 1 << 48
+  decreases size
+
+  if size == 0 { return parts.is_empty() }
+  count = parser.atoms_of(size - 1, formula, elements, formula.size)
+  if count == 0 { return are_parts_of(parts, formula, elements, size - 1) }
+  parts.last() is some(part)
+    and part.count == count
+    and (checked_isotopes(elements, size - 1) returns isotopes
+      and identical(part.isotopes, isotopes))
+    and are_parts_of(parts[..parts.size - 1], formula, elements, size - 1)
+}
+
+// Whether this is what's left of an ion's lines, once they're merged and measured against the
+// tallest of the merged peaks.
+spec fn is_cluster_of(cluster: Cluster, ion: Distribution, settings: Settings) -> Bool {
+  instrument = Instrument { resolution: settings.resolution }
+  any merged: List<Line> {
+    merging.is_merged_from(merged, ion.lines, instrument)
+      and (every i in 1..merged.size { instrument.separates(merged[i - 1].mass, merged[i].mass) })
+      and any tallest in merged {
+        (every line in merged { not line.probability > tallest.probability })
+          and identical(cluster.peaks, kept_peaks(merged, settings.cutoff, tallest.probability))
+          and identical(
+            cluster.discarded,
+            discarded_of(merged, settings.cutoff, tallest.probability, ion.pruned),
+          )
+      }
+  }
+}
+
+spec fn is_kept(height: F64, cutoff: F64) -> Bool {
+  claim if 0.0 <= cutoff <= 1.0 and height >= cutoff { result }
+
+  height >= cutoff * (1.0 - 2e-6)
+}
+
+spec fn kept_peaks(merged: [Line], cutoff: F64, tallest: F64) -> [Peak] {
+  claim every peak in result { is_kept(peak.height, cutoff) }
+
+  line = merged.last() else return []
+  before = kept_peaks(merged[..merged.size - 1], cutoff, tallest)
+  last = Peak { mz: line.mass, probability: line.probability, height: line.probability / tallest }
+  if is_kept(last.height, cutoff) { before + [last] } else { before }
+}
+
+// What was pruned, plus every peak that isn't kept.
+spec fn discarded_of(merged: [Line], cutoff: F64, tallest: F64, pruned: F64) -> F64 {
+  line = merged.last() else return pruned
+  before = discarded_of(merged[..merged.size - 1], cutoff, tallest, pruned)
+  if is_kept(line.probability / tallest, cutoff) { before } else { before + line.probability }
+}
+
+// That each m/z is positive is only tested.
+spec fn are_separated(peaks: [Peak], instrument: Instrument) -> Bool {
+  every i in 1..peaks.size {
+    if peaks[i - 1].mz > 0.0 { instrument.separates(peaks[i - 1].mz, peaks[i].mz) }
+  }
+}
+
+// Leaving out the peaks between two others doesn't bring those too close.
+proof fn kept_peaks_are_separated(
+  merged: [Line],
+  cutoff: F64,
+  tallest: F64,
+  instrument: Instrument,
+) {
+  require every i in 1..merged.size { instrument.separates(merged[i - 1].mass, merged[i].mass) }
+
+  spec kept = kept_peaks(merged, cutoff, tallest)
+  claim if instrument.is_valid() { are_separated(kept, instrument) }
+  claim if instrument.is_valid() and kept.last() is some(peak) and peak.mz > 0.0 {
+    merged.size > 0
+      and (identical(peak.mz, merged[merged.size - 1].mass)
+        or instrument.separates(peak.mz, merged[merged.size - 1].mass))
+  }
+
+  decreases merged.size
+
+  if merged.size > 1 and instrument.is_valid() {
+    rest = merged[..merged.size - 1]
+    kept_peaks_are_separated(rest, cutoff, tallest, instrument)
+    if kept_peaks(rest, cutoff, tallest).last() is some(before) and before.mz > 0.0 {
+      merging.gaps_add_up(before.mz, rest[rest.size - 1].mass, merged[rest.size].mass, instrument)
+    }
+  }
+}
