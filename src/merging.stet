@@ -45,6 +45,8 @@ pub fn merge(lines: [Line], instrument: Instrument) -> List<Line> {
   // Every line is in just one peak, and no peak reaches across a gap that can be separated.
   claim is_merged_from(result, lines, instrument)
   claim if is_within_a_width(lines, instrument) { result.size == 1 }
+  claim never panics
+  claim terminates
 
   peaks = gather(lines, find_starts(lines, instrument), instrument)
   prove if is_within_a_width(lines, instrument) { peaks.size == 1 } by {
@@ -56,8 +58,13 @@ pub fn merge(lines: [Line], instrument: Instrument) -> List<Line> {
 
 // Returns whether each line is the first one after a valley.
 fn find_starts(lines: [Line], instrument: Instrument) -> List<Bool> {
+  claim result.size == lines.size
+
   var visible = List<Line>(), signals = List<Signal>(), indexes = List<Size>()
   for at, line in lines {
+    invariant visible.size == signals.size == indexes.size and indexes.size <= at
+    invariant every index in indexes { index < lines.size }
+
     signal = signal_at(lines, at, instrument)
     if is_drowned(line, signal) { continue }
     visible.push(line)
@@ -89,6 +96,8 @@ type Signal { height: F64, weight_before: F64, weight_after: F64 }
 // This adds each window up afresh. A running total would be quicker, but a tall peak would leave a
 // rounding error in it that swamps the faint peaks after it.
 fn signal_at(lines: [Line], at: Size, instrument: Instrument) -> Signal {
+  require at < lines.size
+
   here = lines[at]
   var signal = Signal { height: here.probability, weight_before: 0.0, weight_after: 0.0 }
   for other in reverse lines[..at] {
@@ -115,15 +124,18 @@ type Hump { first: Size, last: Size, top: Size, top_height: F64 }
 
 fn find_humps(lines: [Line], signals: [Signal]) -> List<Hump> {
   require signals.size == lines.size
+  claim every hump in result { hump.is_within(lines.size) }
 
   var humps = List<Hump>(), was_falling = true
   for at, line in lines {
+    invariant every hump in humps { hump.is_within(at) }
+
     signal = signals[at]
 
     // All triangles have the same slope for their weight, so the signal rises toward the side that
     // has more weight. Between two lines it can turn upward, but never downward.
     was_rising = signal.weight_after + line.probability > signal.weight_before
-    if was_falling and was_rising {
+    if humps.is_empty() or (was_falling and was_rising) {
       humps.push(Hump { first: at, last: at, top: at, top_height: signal.height })
     } else {
       edit hump = humps[humps.size - 1]
@@ -141,6 +153,9 @@ fn find_humps(lines: [Line], signals: [Signal]) -> List<Hump> {
 // side, or a ripple at the bottom of a valley would bridge the peaks on either side. Returns
 // whether each hump is joined to the one before.
 fn join_ripples(lines: [Line], humps: [Hump], instrument: Instrument) -> List<Bool> {
+  proved require every hump in humps { hump.is_within(lines.size) }
+  claim result.size == humps.size
+
   var is_joined = List.filled(humps.size, false)
   for at, sides in next_higher(lines, humps, instrument) {
     top = humps[at].top
@@ -162,11 +177,31 @@ fn join_ripples(lines: [Line], humps: [Hump], instrument: Instrument) -> List<Bo
 // Returns, for each hump, the next higher one on each side that has one. Of two humps that are
 // equally high, the lighter counts as higher.
 fn next_higher(lines: [Line], humps: [Hump], instrument: Instrument) -> List<List<Size>> {
+  proved require every hump in humps { hump.is_within(lines.size) }
+  claim result.size == humps.size
+  claim every sides in result {
+    every side in sides { side < humps.size }
+  }
+
   var higher = List.filled(humps.size, List<Size>()), unbeaten = List<Size>()
   for at, hump in humps {
+    invariant higher.size == humps.size
+    invariant every sides in higher {
+      every side in sides { side < humps.size }
+    }
+
+    invariant every each in unbeaten { each < humps.size }
+
     // An empty gap is always a valley, so this only saves looking for one.
     if at > 0 and are_apart(lines, humps[at - 1].last, hump.first, instrument) { unbeaten.clear() }
     while unbeaten.last() is some(earlier) and hump.top_height > humps[earlier].top_height {
+      invariant higher.size == humps.size
+      invariant every sides in higher {
+        every side in sides { side < humps.size }
+      }
+
+      invariant every each in unbeaten { each < humps.size }
+
       higher[earlier].push(at)
       _ = unbeaten.pop()
     }
@@ -191,6 +226,8 @@ const valley_fraction = 7.0 / 8.0
 // The triangles here keep one width all the way. If evenly spaced peaks rise to one top and fall,
 // their heights then do too, so none is lower than both ends, and they can't have a valley.
 fn has_valley(lines: [Line], start: Size, end: Size, instrument: Instrument) -> Bool {
+  require start < lines.size, end < lines.size
+
   width = instrument.width_at(lines[start].mass)
   narrow = close_up * width
 
@@ -214,9 +251,14 @@ type Level { width: F64, height: F64, climb: F64 }
 
 // Whether the lines that reach a level, from `start` to `end`, leave a gap that can be separated.
 fn has_gap(lines: [Line], start: Size, end: Size, level: Level, instrument: Instrument) -> Bool {
+  require start < lines.size, end < lines.size
+
   var at = start, reached = start
   while at != end {
-    at += (end - start).sign()
+    invariant at < lines.size and reached < lines.size
+    decreases (end - at).abs()
+
+    at += (end - at).sign()
     if are_apart(lines, reached, at, instrument) { return true }
     if height_at(lines, at, level.width) < level.height { continue }
 
@@ -233,15 +275,23 @@ fn has_gap(lines: [Line], start: Size, end: Size, level: Level, instrument: Inst
 }
 
 fn climbed(lines: [Line], at: Size, level: Level) -> Size {
+  require at < lines.size
+  claim result < lines.size
+
   best_near(lines, at, level.climb, other => height_at(lines, other, level.width))
 }
 
 fn strongest_near(lines: [Line], at: Size, radius: F64) -> Size {
+  require at < lines.size
+  claim result < lines.size
+
   best_near(lines, at, radius, other => lines[other].probability)
 }
 
 // Returns the line that scores highest, of those within `radius` of this one.
 fn best_near(lines: [Line], at: Size, radius: F64, score_of: fn(Size) -> F64) -> Size {
+  require at < lines.size
+
   (first, end) = lines_near(lines, at, radius)
   var best = at, highest = 0.0
   for other in first..end {
@@ -254,6 +304,8 @@ fn best_near(lines: [Line], at: Size, radius: F64, score_of: fn(Size) -> F64) ->
 
 // Returns what the lines add up to at one of them, if each is a triangle of the given width.
 fn height_at(lines: [Line], at: Size, width: F64) -> F64 {
+  require at < lines.size
+
   (first, end) = lines_near(lines, at, width)
   here = lines[at].mass
   lines[first..end].sum(line => line.probability * (1.0 - (line.mass - here).abs() / width))
@@ -261,6 +313,9 @@ fn height_at(lines: [Line], at: Size, width: F64) -> F64 {
 
 // Returns the range of the lines that are less than `radius` from this one, which it includes.
 fn lines_near(lines: [Line], at: Size, radius: F64) -> (Size, Size) {
+  require at < lines.size
+  claim result.0 <= at < result.1 <= lines.size
+
   var first = at, end = at + 1
   while first > 0 and distance(lines, first - 1, at) < radius { first -= 1 }
   while end < lines.size and distance(lines, at, end) < radius { end += 1 }

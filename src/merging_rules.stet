@@ -54,6 +54,8 @@ spec fn is_in_order(lines: [Line]) -> Bool {
   }
 }
 
+spec fn Hump.is_within(self, size: Int) -> Bool { @first <= @top <= @last < size }
+
 pub spec fn Instrument.is_valid(self) -> Bool { 1.0 <= @resolution <= 1e12 }
 
 spec fn is_within_a_width(lines: [Line], instrument: Instrument) -> Bool {
