@@ -2,7 +2,7 @@
 
 part src/prediction_rules
 
-import ./src/convolution { Line }
+import ./src/convolution { Line, arithmetic_broke }
 import ./src/distribution { Allowance, Budget, Distribution, Part }
 import ./src/elements { Element, Flaw, checked_isotopes }
 import ./src/formula as parser { Mistake }
@@ -82,6 +82,9 @@ export fn predict(formula: [u8], elements: [Element], settings: Settings) -> Clu
     are_separated(result.peaks, Instrument { resolution: settings.resolution })
   }
 
+  claim never panics except [arithmetic_broke]
+  claim terminates
+
   cluster_of(ion_of(formula, elements, settings), settings)
 }
 
@@ -121,7 +124,7 @@ fn cluster_of(ion: Distribution, settings: Settings) -> Cluster {
 
   instrument = Instrument { resolution: settings.resolution }
   merged = merging.merge(ion.lines, instrument)
-  tallest = merged.max_by(line => line.probability) else panic("pruning keeps the likeliest line")
+  tallest = merged.max_by(line => line.probability) else arithmetic_broke("pruning left no line")
   proof kept_peaks_are_separated(merged, settings.cutoff, tallest.probability, instrument)
   apply_cutoff(merged, settings.cutoff, tallest.probability, ion.pruned)
 }
@@ -131,6 +134,10 @@ fn read_parts(formula: [u8], elements: [Element]) -> List<Part> fails Problem {
   // Each element that the formula names has one part, with its own isotopes and all of its atoms.
   claim if succeeds {
     are_parts_of(result, formula, elements, elements.size) and not result.is_empty()
+  }
+
+  claim if succeeds {
+    every part in result { not part.isotopes.is_empty() }
   }
 
   atoms = parser.parse(formula, elements) catch mistake { fail :bad_formula(mistake) }
@@ -195,6 +202,9 @@ fn apply_cutoff(merged: [Line], cutoff: F64, tallest: F64, pruned: F64) -> Clust
 
 // Returns a message for a person. It counts characters and the table's elements from 1.
 export fn describe(problem: Problem) -> Text {
+  claim never panics
+  claim terminates
+
   match problem {
     :bad_formula(mistake) => "character {i128(mistake.start) + 1}: {mistake.kind.message}"
     :bad_table(flaw) => "element {i128(flaw.element) + 1} of the table: {flaw.kind.message}"

@@ -19,18 +19,33 @@ type Cursor { row: Size, column: Size, next_mass: F64 }
 // The window jumps to the lightest sum that's left, so empty stretches cost neither time nor
 // memory, however narrow the bins are.
 pub fn convolve(a: [Line], b: [Line], bin_width: F64) -> List<Line> {
-  require not a.is_empty(), not b.is_empty(), bin_width > 0.0
+  claim never panics except [arithmetic_broke]
+  claim terminates
+
+  if not bin_width > 0.0 { arithmetic_broke("a bin has no width") }
 
   (rows, columns) = if a.size <= b.size { (a, b) } else { (b, a) }
   var cursors = Heap<Cursor>(), bins = List.filled(window_size, Bin {}), sums = List<Line>()
   for row, line in rows {
+    invariant every each in cursors.items() { each.is_at(rows, columns) }
+
     cursors.push(Cursor { row, column: 0, next_mass: line.mass + columns[0].mass }, is_lighter)
   }
 
   while cursors.peek() is some(lightest) {
+    invariant every each in cursors.items() { each.is_at(rows, columns) }
+    invariant bins.size == window_size
+    decreases pairs_left(cursors.items(), columns.size)
+
     window = Window(lightest.next_mass, bin_width)
+    spec left_before = pairs_left(cursors.items(), columns.size)
     var bins_used = 0
     while cursors.peek() is some(cursor) and window.bin_of(cursor.next_mass) is not none {
+      invariant every each in cursors.items() { each.is_at(rows, columns) }
+      invariant 0 <= bins_used <= bins.size == window_size
+      invariant pairs_left(cursors.items(), columns.size) + min(bins_used, 1) <= left_before
+      decreases pairs_left(cursors.items(), columns.size)
+
       row = cursor.row
       line = rows[row]
       column = cursor.column + add_row(edit bins, window, line, columns[cursor.column..])
@@ -43,12 +58,32 @@ pub fn convolve(a: [Line], b: [Line], bin_width: F64) -> List<Line> {
       }
     }
 
+    if bins_used == 0 {
+      arithmetic_broke("a sum isn't in the window that starts at it")
+    }
+
     drain(edit bins[..bins_used], window, edit sums)
   }
 
   // The centers of neighboring bins are in order, unless rounding has swapped them.
   if not sums.is_sorted_by(line => line.mass) { sums.sort_by(line => line.mass) }
   sums
+}
+
+// The library's only panic. The limits on masses and settings are meant to keep every number far
+// from overflowing or vanishing, but that's only tested.
+pub fn arithmetic_broke(what: Str) -> never { panic("{what}") }
+
+spec fn Cursor.is_at(self, rows: [Line], columns: [Line]) -> Bool {
+  @row < rows.size
+    and @column < columns.size
+    and identical(@next_mass, rows[@row].mass + columns[@column].mass)
+}
+
+spec fn pairs_left(cursors: [Cursor], columns: Int) -> Int {
+  claim result >= 0
+
+  cursors.sum(cursor => max(columns - cursor.column, 0))
 }
 
 fn is_lighter(a: Cursor, b: Cursor) -> Bool { a.next_mass < b.next_mass }
@@ -72,6 +107,12 @@ fn Window.bin_of(self, mass: F64) -> Int? {
 // Pairs a line with as many of `columns` as give a sum in the window, and returns how many that is.
 fn add_row(edit bins: [Bin], window: Window, line: Line, columns: [Line]) -> Size {
   require bins.size == window_size
+  claim result <= columns.size
+  claim if result > 0 {
+    window.bin_of(line.mass + columns[result - 1].mass) is not none
+  }
+
+  claim if result < columns.size { window.bin_of(line.mass + columns[result].mass) is none }
 
   for at, other in columns {
     mass = line.mass + other.mass

@@ -27,9 +27,11 @@ const total_tolerance = 0.001
 // Returns the isotopes that occur in an element, lightest first, with abundances that add up to 1.
 pub fn checked_isotopes(elements: [Element], index: Size) -> List<Isotope> fails Flaw {
   require index < elements.size
+  claim if succeeds { not result.is_empty() }
 
   if find_flaw(elements, elements[index]) is some(kind) { fail Flaw { kind, element: index } }
 
+  proof some_isotope_occurs(elements[index].isotopes)
   total = elements[index].isotopes.sum(isotope => isotope.abundance)
   elements[index].isotopes
     .filter(isotope => isotope.abundance > 0.0)
@@ -47,4 +49,13 @@ fn find_flaw(elements: [Element], element: Element) -> FlawKind? {
 
   total = element.isotopes.sum(isotope => isotope.abundance)
   if total.is_near(1.0, total_tolerance) { none } else { :bad_total }
+}
+
+proof fn some_isotope_occurs(isotopes: [Isotope]) {
+  require every isotope in isotopes { isotope.abundance >= 0.0 }
+  claim isotopes.sum(isotope => isotope.abundance) == 0.0
+    or any isotope in isotopes { isotope.abundance > 0.0 }
+  decreases isotopes.size
+
+  if isotopes.size > 0 { some_isotope_occurs(isotopes[..isotopes.size - 1]) }
 }

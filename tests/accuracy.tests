@@ -1,5 +1,6 @@
 // Compares `predict` with slow models that share none of its code.
 
+import random
 import ../isotopes { Cluster, Settings, predict }
 import ../src/elements { Element, Isotope }
 
@@ -186,4 +187,44 @@ test "numbers at the ends of their ranges give a whole answer" {
       }
     }
   }
+}
+
+// Returns masses and abundances from anywhere in their ranges, and often almost the same mass.
+fn wild_isotopes(edit rng: random.Rng) -> List<Isotope> {
+  base = (10.0).pow(198.0 * rng.float() - 99.0)
+  weights = [1.0, wild_fraction(edit rng), wild_fraction(edit rng)]
+  weights.map(weight => Isotope {
+    mass: if rng.below(3) == 0 {
+      (10.0).pow(198.0 * rng.float() - 99.0)
+    } else {
+      base * (1.0 + (10.0).pow(-17.0 * rng.float()))
+    },
+    abundance: weight / weights.sum(),
+  })
+}
+
+fn wild_fraction(edit rng: random.Rng) -> F64 { (10.0).pow(-330.0 * rng.float().powi(4)) }
+
+fn wild_count(edit rng: random.Rng) -> Int { 1 + rng.below(1 << rng.below(63)) }
+
+test "numbers from anywhere in their ranges give a whole answer" (seed: u64) {
+  var rng = random.new(seed)
+  (xs, ys) = (wild_isotopes(edit rng), wild_isotopes(edit rng))
+  elements = [Element { symbol: "X", isotopes: xs }, Element { symbol: "Y", isotopes: ys }]
+  (x_count, y_count) = (wild_count(edit rng), wild_count(edit rng))
+  settings = Settings {
+    charge: 1 - wild_count(edit rng),
+    resolution: (10.0).pow(12.0 * rng.float()),
+    cutoff: wild_fraction(edit rng),
+    work_limit: 100_000,
+  }
+
+  cluster = predict("X{x_count}Y{y_count}", elements, settings) catch problem {
+    expect problem == :too_much_work and max(x_count, y_count) > 8
+    return
+  }
+
+  expect cluster.peaks.all(peak => peak.mz > 0.0 and peak.mz.is_finite())
+  expect cluster.peaks.map(peak => peak.height).max() == 1.0
+  expect (cluster.peaks.sum(peak => peak.probability) + cluster.discarded).is_near(1.0, 1e-12)
 }
