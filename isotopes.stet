@@ -82,6 +82,10 @@ export fn predict(formula: [u8], elements: [Element], settings: Settings) -> Clu
     are_separated(result.peaks, Instrument { resolution: settings.resolution })
   }
 
+  claim if succeeds {
+    every peak in result.peaks { peak.mz > 0.0 }
+  }
+
   claim never panics except [arithmetic_broke]
   claim terminates
 
@@ -111,12 +115,17 @@ fn ion_of(formula: [u8], elements: [Element], settings: Settings) -> Distributio
 
   charges = max(F64(settings.charge).abs(), 1.0)
   for edit line in whole.lines { line.mass = (line.mass - electrons) / charges }
+
+  // The lines' masses were added up in another order than `lightest`, so they may round lower.
+  if not whole.lines.all(line => line.mass > 0.0) { fail :bad_setting(:charge) }
   whole
 }
 
 fn cluster_of(ion: Distribution, settings: Settings) -> Cluster {
   require 0.0 <= settings.cutoff <= 1.0
+  proved require every line in ion.lines { line.mass > 0.0 }
   claim is_cluster_of(result, ion, settings)
+  claim every peak in result.peaks { peak.mz > 0.0 }
   claim every peak in result.peaks { is_kept(peak.height, settings.cutoff) }
   claim if 1.0 <= settings.resolution <= max_resolution {
     are_separated(result.peaks, Instrument { resolution: settings.resolution })

@@ -85,6 +85,14 @@ test "a setting that's out of range is refused" {
   expect predict("A", made_up, Settings { ..sharp, work_limit: -1 }) fails :bad_setting(:work_limit)
 }
 
+test "a charge that leaves only a rounding error of mass is refused" {
+  isotopes = [isotope(2.6122852811623811e-05, 0.5), isotope(1.0, 0.5)]
+  expect predict("X21", [Element { symbol: "X", isotopes }], Settings {
+    ..sharp,
+    charge: 1,
+  }) fails :bad_setting(:charge)
+}
+
 test "the work limit stops a prediction, and never changes one" {
   // Squaring A takes 4 pairs, and joining the result to the molecule takes 3.
   expect shown("A2", Settings { ..sharp, work_limit: 7 }) == shown("A2")

@@ -45,6 +45,10 @@ pub fn merge(lines: [Line], instrument: Instrument) -> List<Line> {
   // Every line is in just one peak, and no peak reaches across a gap that can be separated.
   claim is_merged_from(result, lines, instrument)
   claim if is_within_a_width(lines, instrument) { result.size == 1 }
+  claim if lines.all(line => line.mass > 0.0) {
+    every peak in result { peak.mass > 0.0 }
+  }
+
   claim never panics
   claim terminates
 

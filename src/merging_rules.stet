@@ -39,6 +39,7 @@ spec fn is_total_of(peak: Line, run: [Line]) -> Bool {
   identical(peak.probability, total)
     and (not low <= center <= high or peak.mass == center)
     and (not low <= high or low <= peak.mass <= high)
+    and (not (low > 0.0 and high > 0.0) or peak.mass > 0.0)
 }
 
 // Whether each of these lines is too close to the next for the instrument to separate them.

@@ -43,6 +43,9 @@ spec fn is_kept(height: F64, cutoff: F64) -> Bool {
 
 spec fn kept_peaks(merged: [Line], cutoff: F64, tallest: F64) -> [Peak] {
   claim every peak in result { is_kept(peak.height, cutoff) }
+  claim if merged.all(line => line.mass > 0.0) {
+    every peak in result { peak.mz > 0.0 }
+  }
 
   line = merged.last() else return []
   before = kept_peaks(merged[..merged.size - 1], cutoff, tallest)
@@ -57,7 +60,7 @@ spec fn discarded_of(merged: [Line], cutoff: F64, tallest: F64, pruned: F64) -> 
   if is_kept(line.probability / tallest, cutoff) { before } else { before + line.probability }
 }
 
-// That each m/z is positive is only tested.
+// `predict` also claims that each m/z is positive.
 spec fn are_separated(peaks: [Peak], instrument: Instrument) -> Bool {
   every i in 1..peaks.size {
     if peaks[i - 1].mz > 0.0 { instrument.separates(peaks[i - 1].mz, peaks[i].mz) }
