@@ -4,7 +4,7 @@ part src/prediction_rules
 
 import ./src/convolution { Line, arithmetic_broke }
 import ./src/distribution { Allowance, Budget, Distribution, Part }
-import ./src/elements { Element, Flaw, checked_isotopes }
+import ./src/elements { Element, Flaw, checked_isotopes, has_flaw, is_sound }
 import ./src/formula as parser { Mistake }
 import ./src/merging { Instrument }
 
@@ -67,6 +67,11 @@ export fn predict(formula: [u8], elements: [Element], settings: Settings) -> Clu
     mistake.kind is :unknown_element | :too_many_atoms
   }
 
+  // A bad number in the table or the settings is refused, and a good one is never blamed.
+  // - When the charge is too high, or the work passes a limit that's set, is only tested.
+  claim if succeeds { is_acceptable(formula, elements, settings) }
+  claim if fails problem { is_real(problem, formula, elements, settings) }
+
   // The ion's lines are merged, and then each peak is either returned or counted as discarded.
   // - That those lines are the molecule's true ones, less what was pruned, is only tested.
   claim if succeeds {
@@ -94,6 +99,9 @@ export fn predict(formula: [u8], elements: [Element], settings: Settings) -> Clu
 
 // Checks the arguments, and returns the ion's lines by their m/z.
 fn ion_of(formula: [u8], elements: [Element], settings: Settings) -> Distribution fails Problem {
+  claim if succeeds { is_acceptable(formula, elements, settings) }
+  claim if fails problem { is_real(problem, formula, elements, settings) }
+
   parts = read_parts(formula, elements)
   if not 1.0 <= settings.resolution <= max_resolution { fail :bad_setting(:resolution) }
   if not 0.0 <= settings.cutoff <= 1.0 { fail :bad_setting(:cutoff) }
@@ -149,10 +157,16 @@ fn read_parts(formula: [u8], elements: [Element]) -> List<Part> fails Problem {
     every part in result { not part.isotopes.is_empty() }
   }
 
+  claim if succeeds { is_table_sound(formula, elements, elements.size) }
+  claim if fails :bad_table(flaw) {
+    is_named(flaw.element, formula, elements) and has_flaw(elements, flaw.element, flaw.kind)
+  }
+
   atoms = parser.parse(formula, elements) catch mistake { fail :bad_formula(mistake) }
   var parts = List<Part>()
   for index in 0..elements.size {
     invariant are_parts_of(parts, formula, elements, index)
+    invariant is_table_sound(formula, elements, index)
     invariant if parts.is_empty() {
       every element, _ in atoms { element >= index }
     }

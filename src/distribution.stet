@@ -42,6 +42,8 @@ fn Budget.spend(edit self, pairs: i128) fails OverBudget {
 }
 
 pub fn of_molecule(parts: [Part], allowance: Allowance, edit budget: Budget) -> Distribution {
+  claim if old budget.pairs_left is none { succeeds and budget.pairs_left is none }
+
   // A part takes at most two steps for each bit of its count, including the one that joins it on.
   each_step = allowance.split(parts.sum(part => 2 * part.count.bit_width()))
 
@@ -56,6 +58,8 @@ pub fn of_molecule(parts: [Part], allowance: Allowance, edit budget: Budget) -> 
 }
 
 fn of_part(part: Part, each_step: Allowance, edit budget: Budget) -> Distribution {
+  claim if old budget.pairs_left is none { succeeds and budget.pairs_left is none }
+
   atom = Distribution {
     lines: part.isotopes.map(isotope => Line {
       mass: isotope.mass,
@@ -83,6 +87,8 @@ fn doubled(
   allowance: Allowance,
   edit budget: Budget,
 ) -> Distribution {
+  claim if old budget.pairs_left is none { succeeds and budget.pairs_left is none }
+
   // That takes more steps, so it needs narrower bins, and the list grows as it goes.
   pairs_per_line = F64(count) * F64(atom.lines.size) * F64(count).sqrt() * growth_in_doubling
   if pairs_per_line >= F64(piece.bulk()) { return combine(piece, piece, allowance, edit budget) }
@@ -103,6 +109,8 @@ fn combine(
   allowance: Allowance,
   edit budget: Budget,
 ) -> Distribution {
+  claim if old budget.pairs_left is none { succeeds and budget.pairs_left is none }
+
   // This comes first, so that a step that's far too large fails without being started.
   budget.spend(i128(a.lines.size) * i128(b.lines.size))
 

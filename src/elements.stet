@@ -27,6 +27,11 @@ const total_tolerance = 0.001
 // Returns the isotopes that occur in an element, lightest first, with abundances that add up to 1.
 pub fn checked_isotopes(elements: [Element], index: Size) -> List<Isotope> fails Flaw {
   require index < elements.size
+  claim succeeds == is_sound(elements, index)
+  claim if fails flaw {
+    flaw.element == index and has_flaw(elements, index, flaw.kind)
+  }
+
   claim if succeeds { not result.is_empty() }
 
   if find_flaw(elements, elements[index]) is some(kind) { fail Flaw { kind, element: index } }
@@ -49,6 +54,24 @@ fn find_flaw(elements: [Element], element: Element) -> FlawKind? {
 
   total = element.isotopes.sum(isotope => isotope.abundance)
   if total.is_near(1.0, total_tolerance) { none } else { :bad_total }
+}
+
+// The limits are written out again here, so that a slip in a constant above breaks a proof.
+pub spec fn has_flaw(elements: [Element], index: Int, kind: FlawKind) -> Bool {
+  element = elements.get(index) else return false
+  match kind {
+    :repeated_symbol => elements.count(other => other.symbol == element.symbol) > 1
+    :bad_mass => any isotope in element.isotopes { not 1e-100 <= isotope.mass <= 1e100 }
+    :bad_abundance => any isotope in element.isotopes { not 0.0 <= isotope.abundance <= 1.0 }
+    :bad_total => not element.isotopes.sum(isotope => isotope.abundance).is_near(1.0, 0.001)
+  }
+}
+
+pub spec fn is_sound(elements: [Element], index: Int) -> Bool {
+  not has_flaw(elements, index, :repeated_symbol)
+    and not has_flaw(elements, index, :bad_mass)
+    and not has_flaw(elements, index, :bad_abundance)
+    and not has_flaw(elements, index, :bad_total)
 }
 
 proof fn some_isotope_occurs(isotopes: [Isotope]) {

@@ -1,6 +1,44 @@
-// What a prediction is made of. Only claims use this.
+// When a prediction is refused, and what one is made of. Only claims use this.
 
 part of isotopes
+
+spec fn is_acceptable(formula: [u8], elements: [Element], settings: Settings) -> Bool {
+  parser.first_mistake(formula, elements, 0) is none
+    and parser.is_well_formed(formula)
+    and is_table_sound(formula, elements, elements.size)
+    and every setting: Setting { is_in_range(settings, setting) }
+}
+
+spec fn is_real(problem: Problem, formula: [u8], elements: [Element], settings: Settings) -> Bool {
+  match problem {
+    :bad_formula(mistake) => parser.points_to(mistake, parser.first_mistake(formula, elements, 0))
+      and parser.is_true_of(mistake, formula, elements)
+    :bad_table(flaw) =>
+      is_named(flaw.element, formula, elements) and has_flaw(elements, flaw.element, flaw.kind)
+    :bad_setting(setting) => setting is :charge or not is_in_range(settings, setting)
+    :too_much_work => settings.work_limit > 0
+  }
+}
+
+spec fn is_named(index: Int, formula: [u8], elements: [Element]) -> Bool {
+  parser.atoms_of(index, formula, elements, formula.size) > 0
+}
+
+// Whether each element that the formula names is sound, among the first `size` of the table.
+spec fn is_table_sound(formula: [u8], elements: [Element], size: Int) -> Bool {
+  every index in 0..size {
+    if is_named(index, formula, elements) { is_sound(elements, index) }
+  }
+}
+
+spec fn is_in_range(settings: Settings, setting: Setting) -> Bool {
+  match setting {
+    :charge => true
+    :resolution => 1.0 <= settings.resolution <= 1e12
+    :cutoff => 0.0 <= settings.cutoff <= 1.0
+    :work_limit => settings.work_limit >= 0
+  }
+}
 
 // Whether these are the formula's parts, for the first `size` elements of the table.
 spec fn are_parts_of(parts: [Part], formula: [u8], elements: [Element], size: Int) -> Bool {
