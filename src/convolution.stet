@@ -27,14 +27,10 @@ pub fn convolve(a: [Line], b: [Line], bin_width: F64) -> List<Line> {
   (rows, columns) = if a.size <= b.size { (a, b) } else { (b, a) }
   var cursors = Heap<Cursor>(), bins = List.filled(window_size, Bin {}), sums = List<Line>()
   for row, line in rows {
-    invariant every each in cursors.items() { each.is_at(rows, columns) }
-
     cursors.push(Cursor { row, column: 0, next_mass: line.mass + columns[0].mass }, is_lighter)
   }
 
   while cursors.peek() is some(lightest) {
-    invariant every each in cursors.items() { each.is_at(rows, columns) }
-    invariant bins.size == window_size
     decreases pairs_left(cursors.items(), columns.size)
 
     window = Window(lightest.next_mass, bin_width)

@@ -55,9 +55,6 @@ pub fn parse(text: [u8], elements: [Element]) -> Composition fails Mistake {
     invariant 0 <= at <= text.size and groups.size == depth(text, at)
     invariant every i in 0..at { is_sound_at(text, i) }
     invariant every group in groups { group.start < at and text[group.start] == '(' }
-    invariant if at > 0 and text[at - 1] == '(' {
-      groups.size > 0 and groups[groups.size - 1].start == at - 1
-    }
 
     invariant if 0 < at < text.size and text[at - 1] != '(' { text[at] is not '0'..='9' }
     invariant if 0 < at < text.size and text[at - 1] is 'A'..='Z' | 'a'..='z' {
@@ -66,7 +63,6 @@ pub fn parse(text: [u8], elements: [Element]) -> Composition fails Mistake {
 
     invariant first_mistake(text, elements, at) == first_mistake(text, elements, 0)
     invariant is_count_of(atoms, text, elements, at)
-    invariant if at > 0 and text[at - 1] != '(' { not atoms.is_empty() }
     invariant every level, group in groups { group.start == opener(text, at, level) }
     invariant every group in groups { is_count_of(group.before, text, elements, group.start) }
 
@@ -115,18 +111,11 @@ fn add_symbol(edit atoms: Composition, text: [u8], elements: [Element], at: Size
   end = text.skip(at + 1, small_letters)
   element = elements.find_where(each => each.symbol == text[at..end])
     else fail mistake(:unknown_element, at, end)
-  prove element_at(text, elements, at) == element
   term: Composition = Map.of_pairs([(element, 1)])
   prove every other in 0..elements.size {
     atoms_of(other, text, elements, at + 1)
       == number_in(atoms, other) + if other == element { count_at(text, end) } else { 0 }
   }
-
-  prove has_too_many(text, elements, at + 1)
-    == (number_in(atoms, element) + count_at(text, end) >= 1 << 63)
-  prove (any other, number in term {
-    number_in(atoms, other) + number * count_at(text, end) >= 1 << 63
-  }) == has_too_many(text, elements, at + 1)
 
   add_term(edit atoms, term, text, at, end)
 }

@@ -67,7 +67,6 @@ fn find_starts(lines: [Line], instrument: Instrument) -> List<Bool> {
   var visible = List<Line>(), signals = List<Signal>(), indexes = List<Size>()
   for at, line in lines {
     invariant visible.size == signals.size == indexes.size and indexes.size <= at
-    invariant every index in indexes { index < lines.size }
 
     signal = signal_at(lines, at, instrument)
     if is_drowned(line, signal) { continue }
@@ -132,8 +131,6 @@ fn find_humps(lines: [Line], signals: [Signal]) -> List<Hump> {
 
   var humps = List<Hump>(), was_falling = true
   for at, line in lines {
-    invariant every hump in humps { hump.is_within(at) }
-
     signal = signals[at]
 
     // All triangles have the same slope for their weight, so the signal rises toward the side that
@@ -189,23 +186,9 @@ fn next_higher(lines: [Line], humps: [Hump], instrument: Instrument) -> List<Lis
 
   var higher = List.filled(humps.size, List<Size>()), unbeaten = List<Size>()
   for at, hump in humps {
-    invariant higher.size == humps.size
-    invariant every sides in higher {
-      every side in sides { side < humps.size }
-    }
-
-    invariant every each in unbeaten { each < humps.size }
-
     // An empty gap is always a valley, so this only saves looking for one.
     if at > 0 and are_apart(lines, humps[at - 1].last, hump.first, instrument) { unbeaten.clear() }
     while unbeaten.last() is some(earlier) and hump.top_height > humps[earlier].top_height {
-      invariant higher.size == humps.size
-      invariant every sides in higher {
-        every side in sides { side < humps.size }
-      }
-
-      invariant every each in unbeaten { each < humps.size }
-
       higher[earlier].push(at)
       _ = unbeaten.pop()
     }
@@ -259,7 +242,6 @@ fn has_gap(lines: [Line], start: Size, end: Size, level: Level, instrument: Inst
 
   var at = start, reached = start
   while at != end {
-    invariant at < lines.size and reached < lines.size
     decreases (end - at).abs()
 
     at += (end - at).sign()
@@ -354,8 +336,10 @@ fn gather(lines: [Line], is_start: [Bool], instrument: Instrument) -> List<Line>
     // Two lopsided humps can have their tops a width apart, and their centers closer than that.
     var peak = total_of(lines[cuts[peaks.size]..end])
     while peaks.last() is some(last) and not instrument.separates(last.mass, peak.mass) {
+      // The peaks before this one are finished.
       invariant are_peaks_of(peaks, lines, cuts, instrument)
-      invariant every i in 1..peaks.size { instrument.separates(peaks[i - 1].mass, peaks[i].mass) }
+
+      // A gap between the two runs would have kept their centers apart, so together they have none.
       invariant is_peak_of(peak, lines, cuts[peaks.size], end, instrument)
 
       proof close_peaks_have_no_gap(
@@ -376,7 +360,6 @@ fn gather(lines: [Line], is_start: [Bool], instrument: Instrument) -> List<Line>
     cuts.push(end)
   }
 
-  prove are_peaks_of(peaks, lines, cuts, instrument) and cuts[peaks.size] == lines.size
   peaks
 }
 

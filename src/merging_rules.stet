@@ -72,7 +72,6 @@ proof fn close_lines_are_one_peak(peaks: [Line], lines: [Line], instrument: Inst
   claim peaks.size == 1
 
   (low, high) = (lines[0].mass, lines[lines.size - 1].mass)
-  prove every peak in peaks { low <= peak.mass <= high }
   if peaks.size > 1 {
     wider_gap_is_separated(low, peaks[0].mass, peaks[1].mass, high, instrument)
   }
@@ -95,7 +94,6 @@ proof fn close_peaks_have_no_gap(
   }
 
   if instrument.is_valid() and is_in_order(lines) {
-    prove lines[start].mass <= lines[cut - 1].mass and lines[cut].mass <= lines[end - 1].mass
     wider_gap_is_separated(left.mass, lines[cut - 1].mass, lines[cut].mass, right.mass, instrument)
   }
 }
@@ -127,8 +125,6 @@ pub proof fn gaps_add_up(low: F64, middle: F64, high: F64, instrument: Instrumen
   if instrument.separates(low, middle) {
     prove 0.0 < 1.0 / instrument.resolution - rounding_slack <= 1.0
     prove instrument.width_at(low) >= 0.0
-    prove middle >= low
-    prove instrument.width_at(middle) >= 0.0
     prove high >= middle
     prove high - low >= middle - low
   }
