@@ -101,3 +101,25 @@ test "the work limit stops a prediction, and never changes one" {
   endless = Settings { charge: 0, resolution: 1e12, cutoff: 0.0, work_limit: 1_000_000 }
   expect predict("A999999999999B999999999", made_up, endless) fails :too_much_work
 }
+
+type Rows = List<(u16, u8)> where 1 <= it.size <= 3
+type Count = Int where 1 <= it <= 20
+
+// The claims on `merge` about gaps rely on this.
+test "the lines that are merged are finite, and in order" (rows: Rows, count: Count, charge: i8) {
+  total = rows.sum(((_, weight)) => F64(weight) + 1.0)
+  isotopes =
+    rows.map(((mass, weight)) => isotope(1.0 + F64(mass) / 1000.0, (F64(weight) + 1.0) / total))
+  for resolution in [1.0, 1e3, 1e12] {
+    settings = Settings { charge, resolution, cutoff: 1e-3 }
+    ion = ion_of("X{count}A3", [Element { symbol: "X", isotopes }, made_up[0]], settings)
+    expect ion.lines.all(line => line.mass.is_finite())
+      and ion.lines.is_sorted_by(line => line.mass)
+  }
+}
+
+test "the formula is checked first, then the table, then the settings" {
+  bad = Settings { ..sharp, resolution: 0.0 }
+  expect predict("Bad)", made_up, bad) fails :bad_formula(_)
+  expect predict("Bad", made_up, bad) fails :bad_table(_)
+}
