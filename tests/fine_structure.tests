@@ -85,6 +85,7 @@ fn expect_islands(peaks: [Peak], lines: [TrueLine], resolution: F64) {
     expect found.sum(peak => peak.probability).is_near(total, 1e-12 * total)
     expect found.sum(peak => peak.mz * (peak.probability / total)).is_near(center, 1e-9)
     if widths(first, last, resolution) <= 15.0 / 16.0 { expect found.size == 1 }
+    expect_weighted_centers(found, island, resolution)
     matched += found.size
   }
 
@@ -110,6 +111,7 @@ fn expect_strong_lines_apart(peaks: [Peak], lines: [TrueLine], resolution: F64) 
 // Every peak is at the weighted center of the next run of lines. Binning may share the line at the
 // end of a run between two peaks, so runs are measured out by probability.
 fn expect_weighted_centers(peaks: [Peak], lines: [TrueLine], resolution: F64) {
+  total = weight(lines)
   var at = 0, used = 0.0
   for peak in peaks {
     var needed = peak.probability, moment = 0.0
@@ -121,7 +123,7 @@ fn expect_weighted_centers(peaks: [Peak], lines: [TrueLine], resolution: F64) {
     }
 
     // A fainter peak's run would be lost in the rounding of those before it.
-    if peak.probability > 1e-8 {
+    if peak.probability > 1e-8 * total {
       expect (moment / peak.probability).abs() <= peak.mz / resolution / 16.0
     }
   }
@@ -133,13 +135,23 @@ fn expect_model(counts: [Int], resolution: F64) {
   lines = true_lines(counts)
   expect_islands(peaks, lines, resolution)
   expect_strong_lines_apart(peaks, lines, resolution)
-  expect_weighted_centers(peaks, lines, resolution)
 }
 
 test "partly merged fine structure agrees with a list of every line" (seed: u64) {
   var rng = random.new(seed)
   counts = draw_counts(edit rng, 5000.0)
   expect_model(counts, draw_resolution(edit rng, counts))
+}
+
+// A drawn resolution seldom comes this near the limit.
+test "a gap that's only just plain enough still parts two peaks" (seed: u64) {
+  var rng = random.new(seed)
+  counts = draw_counts(edit rng, 500.0)
+  lines = true_lines(counts)
+  for _ in 0..20 {
+    at = rng.below(lines.size - 1)
+    expect_model(counts, 1.07 * lines[at].mass / (lines[at + 1].mass - lines[at].mass))
+  }
 }
 
 test "the M+1 peak of HCN comes apart one isotope at a time" {
