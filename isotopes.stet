@@ -108,11 +108,14 @@ fn ion_of(formula: [u8], elements: [Element], settings: Settings) -> Distributio
   if settings.work_limit < 0 { fail :bad_setting(:work_limit) }
 
   electrons = F64(settings.charge) * electron_mass
-  lightest = parts.sum(part => F64(part.count) * part.isotopes[0].mass) - electrons
+  neutral = parts.sum(part => F64(part.count) * part.isotopes[0].mass)
+  lightest = neutral - electrons
   if not lightest > 0.0 { fail :bad_setting(:charge) }
 
+  // The least change in the bins' width moves their edges, so a real ion's electrons are left out.
+  mass = if electrons.abs() < neutral / 1000.0 { neutral } else { lightest }
   instrument = Instrument { resolution: settings.resolution }
-  allowance = allowance_for(parts, instrument.width_at(lightest), settings.cutoff)
+  allowance = allowance_for(parts, instrument.width_at(mass), settings.cutoff)
   var budget = Budget {
     pairs_left: if settings.work_limit == 0 { none } else { settings.work_limit },
   }

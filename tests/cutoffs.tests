@@ -40,3 +40,10 @@ test "any small molecule has the same peaks at every cutoff that they reach" (se
   resolution = draw_resolution(edit rng, counts)
   expect_same_peaks(formula_of(counts), resolution, [0.0, 1e-8, 1e-4, 0.01, 0.5, 1.0])
 }
+
+test "the charge doesn't move the bins either, even at the limit of resolution" {
+  settings = Settings { charge: 0, resolution: 5790.0, cutoff: 0.001 }
+  neutral = predict("C257H383N65O77S6", natural, settings).peaks
+  ion = predict("C257H383N65O77S6", natural, Settings { ..settings, charge: each(1, -1, 5) }).peaks
+  expect ion.map(peak => peak.probability) == neutral.map(peak => peak.probability)
+}
