@@ -4,7 +4,8 @@
 None.
 
 ## Rules that must always hold
-1. I never lose a peak that reaches my cutoff, however large the molecule is.
+1. I never lose a peak that reaches my cutoff, however large the molecule is. A peak that I see at a
+   low cutoff is still there at a higher one that it reaches.
 2. The peaks that I get and the probability that was discarded add up to 1.
 3. Peaks that my instrument can't separate come back as one, at their weighted center. One smooth
    hump on my instrument is one peak, whatever my cutoff.
@@ -16,6 +17,8 @@ None.
 - Of two peaks, the lighter one's mass sets the width m/R. So R = 100 just separates 100 from 101.
 - The floor of a valley is never a peak of its own. It's cut at about its lowest point, and each part
   counts toward the hump on its side. An exactly level floor may go mostly to one side.
+- A line under a millionth of the lines within m/R on each side has no say in where the valleys are.
+  It counts toward the peak on its lighter side.
 - A peak's height is its total probability, so an unresolved hump counts by its area.
 - A peak that's under the cutoff by two parts in a million or less is kept too.
 - With a cutoff of 0, only probabilities under about 1e-308 are lost, and `discarded` is 0.
@@ -29,4 +32,4 @@ None.
 - An element's abundances have to add up to 1 within 0.001, and are then scaled to exactly 1.
   Percentages are refused, and so is a symbol that's listed twice.
 - Masses are from 1e-100 to 1e100, and the resolution from 1 to 1e12, so that doubles can hold the work.
-- A charge that would leave the lightest ion with no mass is refused.
+- A charge that would leave the lightest ion with no mass, even by rounding, is refused.

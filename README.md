@@ -58,11 +58,12 @@ unless the call is inside `isotopes_TRY`, as one in hosts/c/tests.c is.
   are evenly spaced, rise to one top and then fall, and every gap is under 15/16 of m/R, it's one
   peak, at its average mass. That's so for any size, charge and cutoff.
 - **At the limit of resolution,** where the gaps are within 1/16 of m/R, peaks may be grouped in any
-  way, and a cluster may come back partly merged. Insulin, C257H383N65O77S6, at 5790 gives two single
-  peaks and then one lump.
+  way, and a cluster may come back partly merged. Insulin, C257H383N65O77S6, at 5790 gives one single
+  peak and then two lumps.
 - **The cutoff** is a fraction of the tallest peak, and applies after merging. You get every peak that
   reaches it. While it works, the library prunes at most a millionth of such a peak's probability from
-  the whole molecule. `discarded` is that, plus the peaks under the cutoff.
+  the whole molecule. `discarded` is that, plus the peaks under the cutoff. Raising the cutoff doesn't
+  regroup the peaks that are left, unless a call is so close that this millionth tips it.
 - **Accuracy.** Lines much closer than m/R are combined early, which blurs them by up to about 1/16 of
   m/R. So fine structure right at the limit of resolution may be grouped either way.
 - **Time** grows with the resolution. Albumin (66 kDa) takes 0.04 s at R = 1e6, and titin (3.8 MDa)
@@ -71,24 +72,47 @@ unless the call is inside `isotopes_TRY`, as one in hosts/c/tests.c is.
 
 ## What's proved, and what's tested
 **Proved, for every input:**
-- A formula is accepted only if it follows the grammar, and one that does is never called mistyped.
-- An error in a formula points inside it, at what it names: the stray character, the count that begins
-  with 0, the empty parentheses, the extra `)` or the whole symbol that the table lacks. For an
-  unclosed group, it's proved only that there is one and that the spot is a `(`.
-- Reading a formula always ends, and never panics.
-- Merging leaves no two neighboring peaks that are too close. The one-line rule for "too close", which
-  is m/R, is only tested.
-- The last step, which applies the cutoff, keeps every merged peak that reaches it.
+- **Mistakes.** A formula is refused exactly when it breaks the grammar, names an element that the
+  table lacks, or has over 2^63 − 1 atoms of one. The error gives the exact bytes of the first mistake
+  that's met from the left. An unclosed group is met at the end, and the error points to the innermost.
+  Too many atoms are blamed on the symbol or group, with its count, that passes the limit.
+- **Counts.** The atoms of each element are counted exactly, through any depth of groups.
+- **The table and the settings.** A mass, abundance, total, resolution, cutoff or work limit that's out
+  of range is refused, as is a repeated symbol, and none is blamed falsely. Of the table, that covers
+  the elements that the formula names. With no work limit, nothing is refused as too much work.
+- **Merging.** Every line that was worked out goes into just one peak. A peak has the total probability
+  of a run of neighboring lines, and is at their weighted center, as doubles work those out. Every m/z
+  is positive, and no two neighboring peaks that you get are too close.
+- **Gaps.** No peak reaches across an empty gap that can be separated, and if all the lines are too
+  close to one another, there's one peak. These two take it that the lines are finite and in order,
+  which is only tested.
+- **"Too close"** means under m/R apart, to within 2e-14 of m, for m/z from 1e-20 to 1e20.
+- **The cutoff.** You get every merged peak that reaches it, and none that's short by more than two
+  parts in a million. Heights are relative to the tallest merged peak. `discarded` is the sum of the
+  other peaks and of what pruning reported.
+- **No crash or hang.** Both calls always end, though that may take very long. No index is out of
+  range, and no integer overflows. Only the three checks below, or running out of memory, can stop one.
 
-**Only tested:** the counts of atoms and their overflow, the checks on the table and the settings, and
-all of the arithmetic. That includes that pruning loses no peak that matters, that the probabilities
-and `discarded` add up to 1, that centers are weighted, that a hump is one peak, and that separable
-peaks stay apart. tests/accuracy.tests compares predictions with every choice of isotopes for small
-molecules, and with exact binomials for one of 80,001 atoms. tests/humps.tests draws humps of many
-shapes, proteins and pairs of humps. test/hosts.sh runs the C tests, three proteins and titin.
+**Checked at run time:** that a bin has a width, that a sum falls in the window that starts at it, and
+that pruning leaves a line. Only a bug in the library should make one fail, which stops the call as
+running out of memory does. tests/accuracy.tests tries numbers from all over their ranges.
 
-**Checked at run time:** indexes outside the formula's reader. Only a bug in the library should make
-one fail, which stops the call as running out of memory does.
+**Only tested:**
+- That the lines are the molecule's true ones. That includes scaling the abundances, the charge, the
+  blur, that pruning loses no peak that matters, and that the probabilities and `discarded` add up to 1.
+- Where the valleys are in a row of lines with no empty gap. So it's only tested that a hump is one
+  peak, and that faint lines don't join two peaks.
+- That the cutoff doesn't change how peaks are grouped.
+- When a charge is too high, when a work limit is passed, and that the table is checked before the
+  settings.
+
+| Tests | What they compare a prediction with |
+|-|-|
+| tests/accuracy.tests | Every choice of isotopes for small molecules, and exact binomials for one of 80,001 atoms |
+| tests/fine_structure.tests | Every line of small real molecules, at resolutions that partly merge them |
+| tests/cutoffs.tests | The same molecule at a lower cutoff |
+| tests/humps.tests | Drawn humps of many shapes, proteins and pairs of humps |
+| test/hosts.sh | Figures for made-up elements, three proteins and titin, all through C |
 
 ## Where things are
 | File | What it does |
@@ -97,4 +121,5 @@ one fail, which stops the call as running out of memory does.
 | src/formula.stet, src/elements.stet | Read the formula, and check the table |
 | src/distribution.stet, src/convolution.stet | Combine the distributions, and prune them |
 | src/merging.stet | Merges what the instrument can't separate |
+| src/*_rules.stet | The terms that the claims use, and their lemmas. None of it is built |
 | hosts/c/ | The small caller, and the C tests with made-up elements |
