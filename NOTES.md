@@ -18,7 +18,7 @@ None.
 - The floor of a valley is never a peak of its own. It's cut at about its lowest point, and each part
   counts toward the hump on its side. An exactly level floor may go mostly to one side.
 - A line under a millionth of the lines within m/R on each side has no say in where the valleys are.
-  It counts toward the peak on its lighter side.
+  It counts toward the peak whose slope it's on.
 - A peak's height is its total probability, so an unresolved hump counts by its area.
 - A peak that's under the cutoff by two parts in a million or less is kept too.
 - With a cutoff of 0, only probabilities under about 1e-308 are lost, and `discarded` is 0.

@@ -64,21 +64,27 @@ pub fn merge(lines: [Line], instrument: Instrument) -> List<Line> {
 fn find_starts(lines: [Line], instrument: Instrument) -> List<Bool> {
   claim result.size == lines.size
 
-  var visible = List<Line>(), signals = List<Signal>(), indexes = List<Size>()
+  // A visible line's foot is the first of the drowned lines that lead up to it, or else itself.
+  var visible = List<Line>(), signals = List<Signal>(), feet = List<Size>(), foot = 0
   for at, line in lines {
-    invariant visible.size == signals.size == indexes.size and indexes.size <= at
+    invariant visible.size == signals.size == feet.size and feet.size <= at and 0 <= foot <= at
 
     signal = signal_at(lines, at, instrument)
-    if is_drowned(line, signal) { continue }
+    if is_drowned(line, signal) {
+      if signal.weight_after <= signal.weight_before { foot = at + 1 }
+      continue
+    }
+
     visible.push(line)
     signals.push(signal)
-    indexes.push(at)
+    feet.push(foot)
+    foot = at + 1
   }
 
   humps = find_humps(visible, signals)
   var is_start = List.filled(lines.size, false)
   for at, is_joined in join_ripples(visible, humps, instrument) {
-    is_start[indexes[humps[at].first]] = not is_joined
+    is_start[feet[humps[at].first]] = not is_joined
   }
 
   is_start

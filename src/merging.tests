@@ -39,6 +39,15 @@ test "faint lines don't bridge two peaks" {
   expect merged(rows + [(1.1, right)]) == [(0.0, 1.0), (1.1, right)]
 }
 
+test "a drowned line counts toward the peak whose slope it's on" {
+  lines = [(0.0, 1.0), (0.3, 1e-3), (1.2, 1e-10), (1.5, 1.0)].map(((offset, probability)) => Line {
+    mass: 1000.0 + offset,
+    probability,
+  })
+
+  expect merge(lines, instrument).map(peak => peak.probability) == [1.0 + 1e-3, 1.0 + 1e-10]
+}
+
 test "a weaker line between two peaks joins one, and leaves them apart" {
   expect merged([(0.0, 9.0), (0.5, 1.0), (1.3, 9.0)]) == [(0.05, 10.0), (1.3, 9.0)]
 }
