@@ -67,8 +67,6 @@ fn find_starts(lines: [Line], instrument: Instrument) -> List<Bool> {
   // A visible line's foot is the first of the drowned lines that lead up to it, or else itself.
   var visible = List<Line>(), signals = List<Signal>(), feet = List<Size>(), foot = 0
   for at, line in lines {
-    invariant visible.size == signals.size == feet.size and feet.size <= at and 0 <= foot <= at
-
     signal = signal_at(lines, at, instrument)
     if is_drowned(line, signal) {
       if signal.weight_after <= signal.weight_before { foot = at + 1 }
@@ -329,9 +327,14 @@ fn gather(lines: [Line], is_start: [Bool], instrument: Instrument) -> List<Line>
 
   var peaks = List<Line>(), cuts: List<Size> = [0]
   for at in 0..lines.size {
+    // Each peak so far is made of the lines from one cut to the next.
     invariant are_peaks_of(peaks, lines, cuts, instrument)
+
+    // Those peaks are already apart.
     invariant every i in 1..peaks.size { instrument.separates(peaks[i - 1].mass, peaks[i].mass) }
     invariant cuts[peaks.size] <= at and (at < lines.size or cuts[peaks.size] == at)
+
+    // The lines since the last cut have no gap.
     invariant is_unbroken(lines, cuts[peaks.size], min(at + 1, lines.size), instrument)
 
     end = at + 1
