@@ -202,3 +202,13 @@ test "faint peaks don't join two that can be separated, however unequal those ar
     expect peaks[0].mz.is_near(1000.0, 0.1 * gap) and peaks[1].mz.is_near(1000.0 + gap, 0.1 * gap)
   }
 }
+
+test "a deep valley parts two humps, though it's under a width across" {
+  // A peak is a dalton wide. The humps are 1.7 apart, and the signal falls by a third between them.
+  isotopes = [(1.8, 5.0), (2.1, 5.0), (3.1, 5.0), (3.6, 5.0), (3.9, 8.0), (4.3, 2.0)].map(
+    ((offset, weight)) => isotope(1000.0 + offset, weight / 30.0)
+  )
+  settings = Settings { charge: 0, resolution: 1000.0, cutoff: 0.001 }
+  expect rounded(predict("Q", [Element { symbol: "Q", isotopes }], settings))
+    == [(1001.95, 0.333333), (1003.665, 0.666667)]
+}
