@@ -54,7 +54,8 @@ unless the call is inside `isotopes_TRY`, as one in hosts/c/tests.c is.
 - **The resolution** R is m/Δm, and is the same at every mass. Two peaks less than m/R apart are merged
   at their weighted center, and two that are at least that far apart aren't. A row of peaks that are
   each too close to the next goes by what the instrument would show. Each hump is one peak, and humps
-  with a valley between them stay apart, unless it's only a few percent deep. So if a cluster's peaks
+  with a valley between them stay apart, unless it's shallow. A broad valley has to be a few percent
+  deep, and one that's under m/R across has to be between an eighth and a fifth. So if a cluster's peaks
   are evenly spaced, rise to one top and then fall, and every gap is under 15/16 of m/R, it's one
   peak, at its average mass. That's so for any size, charge and cutoff.
 - **At the limit of resolution,** where the gaps are within 1/16 of m/R, peaks may be grouped in any
@@ -112,6 +113,7 @@ running out of memory does. tests/accuracy.tests tries numbers from all over the
 | tests/fine_structure.tests | Every line of small real molecules, at resolutions that partly merge them |
 | tests/cutoffs.tests | The same molecule at a lower cutoff |
 | tests/humps.tests | Drawn humps of many shapes, proteins and pairs of humps |
+| tests/valleys.tests | A plot of what an instrument would show of uneven rows of lines |
 | test/hosts.sh | Figures for made-up elements, three proteins and titin, all through C |
 
 ## Where things are
