@@ -179,6 +179,14 @@ test "a shallow valley still parts two humps" {
   }
 }
 
+test "a faint isotope on the flank of one peak doesn't join it to the next" {
+  // A peak is a dalton wide, so only the faint one is too close to the first.
+  isotopes = [isotope(1000.0, 0.48), isotope(1000.995, 0.04), isotope(1001.08, 0.48)]
+  settings = Settings { charge: 0, resolution: 1000.0, cutoff: 0.001 }
+  expect rounded(predict("Q", [Element { symbol: "Q", isotopes }], settings))
+    == [(1000.0, 0.48), (1001.073, 0.52)]
+}
+
 // Where a faint isotope is, in 256ths of the way from one peak to the other, and how faint.
 type Faint = List<(u8, Decades)> where it.size <= 12
 
