@@ -78,3 +78,28 @@ test "each hump that a slightly worse instrument shows has a peak of its own" (s
     for i in 1..owners.size { expect owners[i - 1] < owners[i] }
   }
 }
+
+test "faint lines don't join two peaks of like height, even near the limit" (seed: u64) {
+  var rng = random.new(seed)
+  for _ in 0..10 {
+    gap = 1.07 + 0.9 * rng.float().powi(4)
+    (left, right) = (1.0 + rng.float().powi(2), 1.0 + rng.float().powi(2))
+    var rows: List<(F64, F64)> = [(0.0, left), (gap, right)]
+
+    // Together they're under an eighth of either peak. Most are only just too close to one of them.
+    count = 1 + rng.below(3)
+    for _ in 0..count {
+      reach = 1.0 - rng.float().powi(4)
+      rows.push(
+        (if rng.below(2) == 0 { reach } else { gap - reach }, 0.12 * rng.float() / F64(count))
+      )
+    }
+
+    total = rows.sum(row => row.1)
+    isotopes = rows.map(row => Isotope { mass: 1000.0 + row.0, abundance: row.1 / total })
+    settings = Settings { charge: 0, resolution: 1000.0, cutoff: 0.0 }
+    peaks = predict("Q", [Element { symbol: "Q", isotopes }], settings).peaks
+    expect peaks.size == 2
+    expect peaks[0].mz.is_near(1000.0, gap / 8.0) and peaks[1].mz.is_near(1000.0 + gap, gap / 8.0)
+  }
+}
