@@ -17,6 +17,8 @@ None.
 - Of two peaks, the lighter one's mass sets the width m/R. So R = 100 just separates 100 from 101.
 - The floor of a valley is never a peak of its own. It's cut at about its lowest point, and each part
   counts toward the hump on its side. An exactly level floor may go mostly to one side.
+- Two lines that are from 1 to 1.25 m/R apart are cut halfway, if what's within m/R of each, on either
+  side, is under an eighth of it.
 - A line under a millionth of the lines within m/R on each side has no say in where the valleys are.
   It counts toward the peak whose slope it's on.
 - A peak's height is its total probability, so an unresolved hump counts by its area.

@@ -86,6 +86,8 @@ fn find_starts(lines: [Line], instrument: Instrument) -> List<Bool> {
     is_parted[humps[at].first] = not is_joined
   }
 
+  part_close_pairs(edit is_parted, visible, signals, instrument)
+
   var is_start = List.filled(lines.size, false), first = 0
   for at in 0..visible.size {
     if at + 1 < visible.size and not is_parted[at + 1] { continue }
@@ -328,6 +330,40 @@ fn distance(lines: [Line], a: Size, b: Size) -> F64 { (lines[a].mass - lines[b].
 
 fn are_apart(lines: [Line], a: Size, b: Size, instrument: Instrument) -> Bool {
   instrument.separates(lines[min(a, b)].mass, lines[max(a, b)].mass)
+}
+
+// A line stands alone if the lines within a width, on each side, are under this fraction of it.
+const faint_fraction = 1.0 / 8.0
+
+// Two lines that stand alone are a close pair if they're under this many widths apart.
+const close_pair_widths = 1.25
+
+// Cuts each close pair halfway. Its triangles barely dip, so a faint line can fill that dip, or
+// move it so near one end that the peaks' centers are too close.
+fn part_close_pairs(
+  edit is_parted: [Bool],
+  lines: [Line],
+  signals: [Signal],
+  instrument: Instrument,
+) {
+  require is_parted.size == signals.size == lines.size
+
+  var alone = List<Size>()
+  for at, signal in signals {
+    if max(signal.weight_before, signal.weight_after) < faint_fraction * lines[at].probability {
+      alone.push(at)
+    }
+  }
+
+  for i in 1..alone.size {
+    (left, right) = (alone[i - 1], alone[i])
+    gap = distance(lines, left, right)
+    if gap >= close_pair_widths * instrument.width_at(lines[left].mass) { continue }
+
+    var cut = left + 1
+    while cut < right and distance(lines, left, cut) <= gap / 2.0 { cut += 1 }
+    for at in left + 1..=right { is_parted[at] = at == cut }
+  }
 }
 
 // A valley that's under a width across may have no line in it, so this looks at the signal between
