@@ -2,15 +2,16 @@
 
 import random
 import ../isotopes { Settings, predict }
+import ../src/elements { Element, Isotope }
 import ./helpers { draw_counts, draw_resolution, formula_of, natural }
 
 // Expects each higher cutoff to give just the peaks of the lowest that reach it.
-fn expect_same_peaks(formula: Str, resolution: F64, cutoffs: [F64]) {
+fn expect_same_peaks(formula: Str, resolution: F64, cutoffs: [F64], elements: [Element] = natural) {
   settings = Settings { charge: 0, resolution, cutoff: cutoffs[0] }
-  all = predict(formula, natural, settings).peaks
+  all = predict(formula, elements, settings).peaks
   for cutoff in cutoffs[1..] {
     expected = all.filter(peak => peak.height >= cutoff * (1.0 - 2e-6))
-    found = predict(formula, natural, Settings { ..settings, cutoff }).peaks
+    found = predict(formula, elements, Settings { ..settings, cutoff }).peaks
     expect found.size == expected.size
     for i, peak in expected {
       expect found[i].mz.is_near(peak.mz, 1e-4 * peak.mz / resolution)
@@ -39,6 +40,14 @@ test "any small molecule has the same peaks at every cutoff that they reach" (se
   counts = draw_counts(edit rng, 5000.0)
   resolution = draw_resolution(edit rng, counts)
   expect_same_peaks(formula_of(counts), resolution, [0.0, 1e-8, 1e-4, 0.01, 0.5, 1.0])
+}
+
+// Round numbers give exact ties, and here the peak of 49% at 397.25 was lost at 1e-4.
+test "the cutoff doesn't settle a tie" {
+  a = [Isotope { mass: 13.0, abundance: 0.2 }, Isotope { mass: 15.0, abundance: 0.8 }]
+  b = [Isotope { mass: 103.0, abundance: 0.75 }, Isotope { mass: 104.0, abundance: 0.25 }]
+  elements = [Element { symbol: "A", isotopes: a }, Element { symbol: "B", isotopes: b }]
+  expect_same_peaks("A20B", 213.0, [0.0, 1e-4, 0.01], elements)
 }
 
 test "the charge doesn't move the bins either, even at the limit of resolution" {
