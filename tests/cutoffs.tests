@@ -50,6 +50,29 @@ test "the cutoff doesn't settle a tie" {
   expect_same_peaks("A20B", 213.0, [0.0, 1e-4, 0.01], elements)
 }
 
+// Returns isotopes such as a person would make up, with round masses and abundances.
+fn draw_round(edit rng: random.Rng, lightest: F64) -> List<Isotope> {
+  weights = List.filled_by(2 + rng.below(2), _ => F64(1 + rng.below(4)))
+  var isotopes = List<Isotope>(), mass = lightest
+  for weight in weights {
+    isotopes.push(Isotope { mass, abundance: weight / weights.sum() })
+    mass += [0.1, 0.5, 1.0, 2.0, 3.0, 5.0][rng.below(6)]
+  }
+
+  isotopes
+}
+
+test "made-up elements have the same peaks at every cutoff, for all their ties" (seed: u64) {
+  var rng = random.new(seed)
+  for _ in 0..10 {
+    (a, b) = (draw_round(edit rng, 10.0), draw_round(edit rng, 100.0))
+    elements = [Element { symbol: "A", isotopes: a }, Element { symbol: "B", isotopes: b }]
+    (a_count, b_count) = (10 + rng.below(20), 1 + rng.below(2))
+    resolution = F64(10 * a_count + 100 * b_count) / (10.0).pow(rng.float() - 0.5)
+    expect_same_peaks("A{a_count}B{b_count}", resolution.round(), [0.0, 1e-4, 0.01, 0.5], elements)
+  }
+}
+
 test "the charge doesn't move the bins either, even at the limit of resolution" {
   settings = Settings { charge: 0, resolution: 5790.0, cutoff: 0.001 }
   neutral = predict("C257H383N65O77S6", natural, settings).peaks
