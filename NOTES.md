@@ -21,6 +21,7 @@ None.
   side, is under an eighth of it.
 - A line under a millionth of the lines within m/R on each side has no say in where the valleys are.
   It counts toward the peak whose slope it's on.
+- In finding valleys, heights or distances within a part in 100,000 are a tie, which the lighter side wins.
 - A peak's height is its total probability, so an unresolved hump counts by its area.
 - A peak that's under the cutoff by two parts in a million or less is kept too.
 - With a cutoff of 0, only probabilities under about 1e-308 are lost, and `discarded` is 0.

@@ -64,7 +64,8 @@ unless the call is inside `isotopes_TRY`, as one in hosts/c/tests.c is.
 - **The cutoff** is a fraction of the tallest peak, and applies after merging. You get every peak that
   reaches it. While it works, the library prunes at most a millionth of such a peak's probability from
   the whole molecule. `discarded` is that, plus the peaks under the cutoff. Raising the cutoff doesn't
-  regroup the peaks that are left, unless a call is so close that this millionth tips it.
+  regroup the peaks that are left, unless a call is so close that this millionth tips it. An exact tie,
+  such as made-up elements give, goes the same way at every cutoff.
 - **Accuracy.** Lines much closer than m/R are combined early, which blurs them by up to about 1/16 of
   m/R. So fine structure right at the limit of resolution may be grouped either way.
 - **Time** grows with the resolution. Albumin (66 kDa) takes 0.04 s at R = 1e6, and titin (3.8 MDa)
@@ -111,7 +112,7 @@ running out of memory does. tests/accuracy.tests tries numbers from all over the
 |-|-|
 | tests/accuracy.tests | Every choice of isotopes for small molecules, and exact binomials for one of 80,001 atoms |
 | tests/fine_structure.tests | Every line of small real molecules, at resolutions that partly merge them |
-| tests/cutoffs.tests | The same molecule at a lower cutoff |
+| tests/cutoffs.tests | The same molecule at a lower cutoff, with real and made-up elements |
 | tests/humps.tests | Drawn humps of many shapes, proteins and pairs of humps |
 | tests/valleys.tests | A plot of what an instrument would show of uneven rows of lines |
 | test/hosts.sh | Figures for made-up elements, three proteins and titin, all through C |

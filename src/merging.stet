@@ -61,6 +61,12 @@ pub fn merge(lines: [Line], instrument: Instrument) -> List<Line> {
   peaks
 }
 
+// Made-up elements give heights and distances that are exactly equal. Rounding and pruning would
+// settle those differently at each cutoff, so the search takes any two this near as a tie.
+const tie_fraction = 1e-5
+
+fn exceeds(a: F64, b: F64) -> Bool { a > b * (1.0 + tie_fraction) }
+
 // Returns whether each line is the first one after a valley.
 fn find_starts(lines: [Line], instrument: Instrument) -> List<Bool> {
   claim result.size == lines.size
@@ -70,7 +76,7 @@ fn find_starts(lines: [Line], instrument: Instrument) -> List<Bool> {
   for at, line in lines {
     signal = signal_at(lines, at, instrument)
     if is_drowned(line, signal) {
-      if signal.weight_after <= signal.weight_before { foot = at + 1 }
+      if not exceeds(signal.weight_after, signal.weight_before) { foot = at + 1 }
       continue
     }
 
@@ -108,7 +114,7 @@ const drowned_fraction = 1e-6
 // The signal is only looked at where there's a line, so even one that adds nothing to it could tip
 // a close call. Whether such a line was pruned depends on the cutoff, so it gets no say.
 fn is_drowned(line: Line, signal: Signal) -> Bool {
-  line.probability < drowned_fraction * min(signal.weight_before, signal.weight_after)
+  exceeds(drowned_fraction * min(signal.weight_before, signal.weight_after), line.probability)
 }
 
 // What the lines within one width of a line add up to there.
@@ -152,17 +158,20 @@ fn find_humps(lines: [Line], signals: [Signal]) -> List<Hump> {
     signal = signals[at]
 
     // All triangles have the same slope for their weight, so the signal rises toward the side that
-    // has more weight. Between two lines it can turn upward, but never downward.
-    was_rising = signal.weight_after + line.probability > signal.weight_before
+    // has more weight. Between two lines it can turn upward, but never downward. A level stretch
+    // counts as falling.
+    was_rising = exceeds(signal.weight_after + line.probability, signal.weight_before)
     if humps.is_empty() or (was_falling and was_rising) {
       humps.push(Hump { first: at, last: at, top: at, top_height: signal.height })
     } else {
       edit hump = humps[humps.size - 1]
       hump.last = at
-      if signal.height > hump.top_height { (hump.top, hump.top_height) = (at, signal.height) }
+      if exceeds(signal.height, hump.top_height) {
+        (hump.top, hump.top_height) = (at, signal.height)
+      }
     }
 
-    was_falling = signal.weight_after < signal.weight_before + line.probability
+    was_falling = not exceeds(signal.weight_after, signal.weight_before + line.probability)
   }
 
   humps
@@ -180,17 +189,25 @@ fn join_ripples(lines: [Line], humps: [Hump], instrument: Instrument) -> List<Bo
     top = humps[at].top
 
     // A nearby top shows which slope a hump is on. Of a distant one, only the foot does.
-    chosen = sides
-        .filter(side => not are_apart(lines, top, humps[side].top, instrument))
-        .min_by(side => distance(lines, top, humps[side].top))
-      else sides
-        .filter(side => not has_valley(lines, top, humps[side].top, instrument))
-        .min_by(side => distance(lines, top, top.clamp(humps[side].first, humps[side].last)))
+    chosen = nearest(
+      sides.filter(side => not are_apart(lines, top, humps[side].top, instrument)),
+      side => distance(lines, top, humps[side].top),
+    )
+      else nearest(
+        sides.filter(side => not has_valley(lines, top, humps[side].top, instrument)),
+        side => distance(lines, top, top.clamp(humps[side].first, humps[side].last)),
+      )
       else continue
     is_joined[min(at, chosen) + 1..max(at, chosen) + 1].fill(true)
   }
 
   is_joined
+}
+
+// Returns the nearer of up to two sides, or the first if they tie.
+inline fn nearest(sides: [Size], distance_to: fn(Size) -> F64) -> Size? {
+  (first, last) = (try sides.first(), try sides.last())
+  if exceeds(distance_to(first), distance_to(last)) { last } else { first }
 }
 
 // Returns, for each hump, the next higher one on each side that has one. Of two humps that are
@@ -206,7 +223,7 @@ fn next_higher(lines: [Line], humps: [Hump], instrument: Instrument) -> List<Lis
   for at, hump in humps {
     // An empty gap is always a valley, so this only saves looking for one.
     if at > 0 and are_apart(lines, humps[at - 1].last, hump.first, instrument) { unbeaten.clear() }
-    while unbeaten.last() is some(earlier) and hump.top_height > humps[earlier].top_height {
+    while unbeaten.last() is some(earlier) and exceeds(hump.top_height, humps[earlier].top_height) {
       higher[earlier].push(at)
       _ = unbeaten.pop()
     }
@@ -264,7 +281,7 @@ fn has_gap(lines: [Line], start: Size, end: Size, level: Level, instrument: Inst
 
     at += (end - at).sign()
     if are_apart(lines, reached, at, instrument) { return true }
-    if height_at(lines, at, level.width) < level.height { continue }
+    if exceeds(level.height, height_at(lines, at, level.width)) { continue }
 
     // Climbing is slow, and can't make a gap out of a short step.
     if distance(lines, reached, at) > level.climb {
@@ -300,7 +317,7 @@ fn best_near(lines: [Line], at: Size, radius: F64, score_of: fn(Size) -> F64) ->
   var best = at, highest = 0.0
   for other in first..end {
     score = score_of(other)
-    if score > highest { (best, highest) = (other, score) }
+    if exceeds(score, highest) { (best, highest) = (other, score) }
   }
 
   best
@@ -350,7 +367,10 @@ fn part_close_pairs(
 
   var alone = List<Size>()
   for at, signal in signals {
-    if max(signal.weight_before, signal.weight_after) < faint_fraction * lines[at].probability {
+    if exceeds(
+      faint_fraction * lines[at].probability,
+      max(signal.weight_before, signal.weight_after),
+    ) {
       alone.push(at)
     }
   }
@@ -361,7 +381,7 @@ fn part_close_pairs(
     if gap >= close_pair_widths * instrument.width_at(lines[left].mass) { continue }
 
     var cut = left + 1
-    while cut < right and distance(lines, left, cut) <= gap / 2.0 { cut += 1 }
+    while cut < right and not exceeds(distance(lines, left, cut), gap / 2.0) { cut += 1 }
     for at in left + 1..=right { is_parted[at] = at == cut }
   }
 }
@@ -405,7 +425,7 @@ fn deep_dips(lines: [Line], instrument: Instrument) -> List<Size> {
       is_past_dip = floor < valley_fraction * min(top, height)
       if is_past_dip { dips.push(after_floor) }
       if is_past_dip or height > top { (top, floor) = (height, height) }
-      if height < floor { (floor, after_floor) = (height, at) }
+      if exceeds(floor, height) { (floor, after_floor) = (height, at) }
     }
   }
 
