@@ -12,6 +12,10 @@ test "rounded abundances are scaled to add up to 1" {
   expect check([(10.0, 0.4999), (11.0, 0.4999)]) == [(10.0, 0.5), (11.0, 0.5)]
 }
 
+test "abundances that are off by just 0.001 are accepted" {
+  expect check([(10.0, 0.5), (11.0, 0.499)]).size == 2
+}
+
 test "a mass has to be a positive number" {
   mass = each(0.0, -1.0, 1e-101, 1e101, F64.nan(), F64.infinity())
   expect check([(10.0, 0.5), (mass, 0.5)]) fails Flaw { kind: :bad_mass, element: 0 }
