@@ -16,6 +16,19 @@ test "abundances that are off by just 0.001 are accepted" {
   expect check([(10.0, 0.5), (11.0, 0.499)]).size == 2
 }
 
+type Thousandths = List<u8> where it.size <= 3
+
+test "abundances in thousandths are accepted exactly when they total 999 to 1001" (
+  drawn: Thousandths,
+) {
+  first = [100] + drawn.map(each => Int(each))
+  for total in 997..=1003 {
+    rows = (first + [total - first.sum()]).map(each => (10.0, F64(each) / 1000.0))
+    is_accepted = (check(rows).size > 0) catch _ { false }
+    expect is_accepted == (999 <= total <= 1001)
+  }
+}
+
 test "a mass has to be a positive number" {
   mass = each(0.0, -1.0, 1e-101, 1e101, F64.nan(), F64.infinity())
   expect check([(10.0, 0.5), (mass, 0.5)]) fails Flaw { kind: :bad_mass, element: 0 }
