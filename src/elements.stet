@@ -21,8 +21,9 @@ pub data Flaw { kind: FlawKind, element: Int }
 const min_mass = 1e-100
 const max_mass = 1e100
 
-// Published abundances are rounded, so their total may be off by this much.
-const total_tolerance = 0.001
+// Published abundances are rounded, so their total may be off by 0.001. The rest is for the
+// rounding in adding them up.
+const total_tolerance = 0.001000000001
 
 // Returns the isotopes that occur in an element, lightest first, with abundances that add up to 1.
 pub fn checked_isotopes(elements: [Element], index: Size) -> List<Isotope> fails Flaw {
@@ -63,7 +64,8 @@ pub spec fn has_flaw(elements: [Element], index: Int, kind: FlawKind) -> Bool {
     :repeated_symbol => elements.count(other => other.symbol == element.symbol) > 1
     :bad_mass => any isotope in element.isotopes { not 1e-100 <= isotope.mass <= 1e100 }
     :bad_abundance => any isotope in element.isotopes { not 0.0 <= isotope.abundance <= 1.0 }
-    :bad_total => not element.isotopes.sum(isotope => isotope.abundance).is_near(1.0, 0.001)
+    :bad_total =>
+      not element.isotopes.sum(isotope => isotope.abundance).is_near(1.0, 0.001000000001)
   }
 }
 
