@@ -189,6 +189,13 @@ test "numbers at the ends of their ranges give a whole answer" {
   }
 }
 
+test "a very faint peak at a very small mass isn't lost" {
+  isotopes = [Isotope { mass: 1e-100, abundance: 1.0 }, Isotope { mass: 2e-100, abundance: 1e-250 }]
+  settings = Settings { charge: 0, resolution: 10.0, cutoff: 0.0 }
+  peaks = predict("X", [Element { symbol: "X", isotopes }], settings).peaks
+  expect peaks.map(peak => peak.probability) == [1.0, 1e-250]
+}
+
 // Returns masses and abundances from anywhere in their ranges, and often almost the same mass.
 fn wild_isotopes(edit rng: random.Rng) -> List<Isotope> {
   base = (10.0).pow(198.0 * rng.float() - 99.0)
