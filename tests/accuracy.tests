@@ -212,6 +212,24 @@ fn wild_isotopes(edit rng: random.Rng) -> List<Isotope> {
 
 fn wild_fraction(edit rng: random.Rng) -> F64 { (10.0).pow(-330.0 * rng.float().powi(4)) }
 
+test "the unit of mass doesn't change the peaks, however faint" (seed: u64) {
+  var rng = random.new(seed)
+  weights = [1.0, wild_fraction(edit rng), wild_fraction(edit rng)]
+  isotopes =
+    weights.map(weight => Isotope { mass: 1.0 + rng.float(), abundance: weight / weights.sum() })
+  formula = "X{1 + rng.below(20)}"
+  settings = Settings { charge: 0, resolution: (10.0).pow(4.0 * rng.float()), cutoff: 0.0 }
+  expected = predict(formula, [Element { symbol: "X", isotopes }], settings).peaks
+
+  // A power of two changes no digit of a mass.
+  for unit in [(2.0).powi(-330), (2.0).powi(330)] {
+    scaled = isotopes.map(isotope => Isotope { ..isotope, mass: isotope.mass * unit })
+    found = predict(formula, [Element { symbol: "X", isotopes: scaled }], settings).peaks
+    expect found.map(peak => peak.probability) == expected.map(peak => peak.probability)
+    for i, peak in expected { expect (found[i].mz / unit).is_near(peak.mz, 1e-12) }
+  }
+}
+
 fn wild_count(edit rng: random.Rng) -> Int { 1 + rng.below(1 << rng.below(63)) }
 
 test "numbers from anywhere in their ranges give a whole answer" (seed: u64) {
