@@ -7,7 +7,12 @@ pub data Line { mass: F64, probability: F64 }
 const window_size = 4096
 
 // `moment` is the total of each probability times its distance from the start of the window.
+// Both fields are multiplied by `bin_scale`.
 type Bin { probability: F64 = 0.0, moment: F64 = 0.0 }
+
+// Keeps the least probability times the least distance from underflowing. It's a power of two, so
+// it changes no digit.
+const bin_scale = (2.0).powi(400)
 
 // The line `rows[row]` has yet to be paired with `columns[column..]`, and the first of those sums
 // is `next_mass`.
@@ -110,10 +115,11 @@ fn add_row(edit bins: [Bin], window: Window, line: Line, columns: [Line]) -> Siz
 
   claim if result < columns.size { window.bin_of(line.mass + columns[result].mass) is none }
 
+  scaled = line.probability * bin_scale
   for at, other in columns {
     mass = line.mass + other.mass
     edit bin = bins[window.bin_of(mass) else return at]
-    probability = line.probability * other.probability
+    probability = scaled * other.probability
     bin.probability += probability
     bin.moment += probability * (mass - window.start)
   }
@@ -125,9 +131,9 @@ fn add_row(edit bins: [Bin], window: Window, line: Line, columns: [Line]) -> Siz
 // the digits that its center depends on, so it counts as zero.
 fn drain(edit bins: [Bin], window: Window, edit sums: List<Line>) {
   for edit bin in bins {
-    if bin.probability >= F64.smallest_normal() {
+    if bin.probability >= F64.smallest_normal() * bin_scale {
       mass = window.start + bin.moment / bin.probability
-      sums.push(Line { mass, probability: bin.probability })
+      sums.push(Line { mass, probability: bin.probability / bin_scale })
     }
 
     bin = Bin {}
