@@ -102,6 +102,13 @@ test "the work limit stops a prediction, and never changes one" {
   expect predict("A999999999999B999999999", made_up, endless) fails :too_much_work
 }
 
+test "the work limit covers merging too" {
+  // Each of these takes one pair to work out, and is then within a width of hundreds of others.
+  isotopes = List.filled_by(1000, i => isotope(F64(i + 1), 0.001))
+  settings = Settings { ..sharp, resolution: 1.0, work_limit: 2000 }
+  expect predict("X", [Element { symbol: "X", isotopes }], settings) fails :too_much_work
+}
+
 type Rows = List<(u16, u8)> where 1 <= it.size <= 3
 type Count = Int where 1 <= it <= 20
 
