@@ -125,6 +125,21 @@ test "the lines that are merged are finite, and in order" (rows: Rows, count: Co
   }
 }
 
+test "no prediction merges more close pairs than its limit" (
+  rows: Rows,
+  count: Count,
+  sharpness: u8,
+) {
+  isotopes = rows.map(row => isotope(1.0 + F64(row.0), 1.0 / F64(rows.size)))
+  (formula, elements) = ("X{count}A3", [Element { symbol: "X", isotopes }, made_up[0]])
+  settings = Settings { ..sharp, resolution: F64(sharpness) + 1.0 }
+  lines = ion_of(formula, elements, settings).lines
+  close =
+    lines.sum(a => lines.count(b => 0.0 < b.mass - a.mass < 0.999 * a.mass / settings.resolution))
+  limited = Settings { ..settings, work_limit: max(close, 1) }
+  expect predict(formula, elements, limited) fails :too_much_work
+}
+
 test "the formula is checked first, then the table, then the settings" {
   bad = Settings { ..sharp, resolution: 0.0 }
   expect predict("Bad)", made_up, bad) fails :bad_formula(_)
