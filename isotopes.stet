@@ -26,8 +26,9 @@ pub data Settings {
   // of the tallest.
   cutoff: F64,
 
-  // The most pairs of lines to work out before giving up, or 0 for no limit. It never changes an
-  // answer. At a real instrument's resolution, a billion pairs take a few seconds.
+  // The most pairs of lines to combine or merge before giving up, or 0 for no limit. It never
+  // changes an answer. At a real instrument's resolution, a billion pairs take about ten seconds.
+  // It doesn't limit memory, which a heap's `limit` does.
   work_limit: Int = 0,
 }
 
@@ -129,6 +130,9 @@ fn ion_of(formula: [u8], elements: [Element], settings: Settings) -> Distributio
 
   // The lines' masses were added up in another order than `lightest`, so they may round lower.
   if not whole.lines.all(line => line.mass > 0.0) { fail :bad_setting(:charge) }
+
+  // Merging is paid for before it starts.
+  budget.spend(merging.overlapping_pairs(whole.lines, instrument)) catch _ { fail :too_much_work }
   whole
 }
 

@@ -35,7 +35,7 @@ pub data Budget { pairs_left: Int? = none }
 
 pub data OverBudget {}
 
-fn Budget.spend(edit self, pairs: i128) fails OverBudget {
+pub fn Budget.spend(edit self, pairs: i128) fails OverBudget {
   left = @pairs_left else return
   if pairs > left { fail OverBudget {} }
   @pairs_left = left - Int(pairs)

@@ -61,6 +61,17 @@ pub fn merge(lines: [Line], instrument: Instrument) -> List<Line> {
   peaks
 }
 
+// Returns how many pairs of the lines are too close to separate. Most of merging's time goes on
+// those.
+pub fn overlapping_pairs(lines: [Line], instrument: Instrument) -> i128 {
+  var pairs: i128 = 0
+  for at, line in lines {
+    pairs += at - lines[..at].partition_point(other => instrument.separates(other.mass, line.mass))
+  }
+
+  pairs
+}
+
 // Made-up elements give heights and distances that are exactly equal. Rounding and pruning would
 // settle those differently at each cutoff, so the search takes any two this near as a tie.
 const tie_fraction = 1e-5
