@@ -20,6 +20,12 @@ test "$message" = "C6H5(CH2Xe)2
         ^~
 character 9: this element isn't in the table"
 
+# This is well within the work limit, but would take over 3 GB.
+status=0
+message=$(dist/peaks C100H100N30O20 0 1e12 0 2>&1 > /dev/null) || status=$?
+test $status = 1
+test "$message" = "this needs too much memory: raise the cutoff, or lower the resolution"
+
 # Titin, the largest protein. These figures are from a separate convolution by whole daltons.
 titin=C169719H270466N45688O52238S911
 dist/peaks $titin 1 1e7 1e-4 > dist/titin.txt
