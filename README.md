@@ -45,7 +45,8 @@ int main(void) {
 }
 ```
 The library keeps no state, so threads may call it at once. Running out of memory aborts the process,
-unless the call is inside `isotopes_TRY`, as one in hosts/c/tests.c is.
+unless the call is inside `isotopes_TRY`. A very high resolution with a cutoff near 0 can take many
+gigabytes, so if a person types those, give the call a heap with a limit, as hosts/c/peaks.c does.
 
 - **The formula** has symbols, counts and parentheses to any depth, as in `((CH3)3C)2O`. Anything else
   is an error that gives the bytes to underline.

@@ -75,13 +75,22 @@ int main(int argc, char **argv) {
 
   isotopes_Bytes formula = {(const uint8_t *)argv[1], strlen(argv[1])};
   isotopes_ElementSlice elements = {table, COUNT(table)};
-  isotopes_ClusterOrProblem result = isotopes_predict(formula, elements, &settings);
-  if (result.kind == isotopes_ClusterOrProblem_failed) {
+
+  // The work limit doesn't bound memory, and without isotopes_TRY, running out would abort the program.
+  isotopes_Heap heap = {.limit = 1000 * 1000 * 1000};
+  isotopes_ClusterOrProblem result;
+  isotopes_TryStatus status = isotopes_TRY(&heap, result = isotopes_predict(formula, elements, &settings));
+  bool is_ok = status == isotopes_RETURNED && result.kind == isotopes_ClusterOrProblem_ok;
+  if (is_ok) {
+    plot(&result.ok);
+  } else if (status == isotopes_RETURNED) {
     explain(argv[1], &result.failed);
-    return 1;
+  } else if (status == isotopes_OUT_OF_MEMORY) {
+    fputs("this needs too much memory: raise the cutoff, or lower the resolution\n", stderr);
+  } else {
+    fprintf(stderr, "%s\n", isotopes_stopped());
   }
 
-  plot(&result.ok);
-  isotopes_drop_Cluster(&result.ok);
-  return 0;
+  isotopes_free_heap(&heap);  // This frees the result too.
+  return is_ok ? 0 : 1;
 }
