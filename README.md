@@ -82,7 +82,8 @@ gigabytes, so if a person types those, give the call a heap with a limit, as hos
 - **Counts.** The atoms of each element are counted exactly, through any depth of groups.
 - **The table and the settings.** A mass, abundance, total, resolution, cutoff or work limit that's out
   of range is refused, as is a repeated symbol, and none is blamed falsely. Of the table, that covers
-  the elements that the formula names. With no work limit, nothing is refused as too much work.
+  the elements that the formula names. A bad table is reported before a bad setting, and both before
+  too much work. With no work limit, nothing is refused as too much work.
 - **Merging.** Every line that was worked out goes into just one peak. A peak has the total probability
   of a run of neighboring lines, and is at their weighted center, as doubles work those out. Every m/z
   is positive, and no two neighboring peaks that you get are too close.
@@ -94,10 +95,10 @@ gigabytes, so if a person types those, give the call a heap with a limit, as hos
   parts in a million. Heights are relative to the tallest merged peak. `discarded` is the sum of the
   other peaks and of what pruning reported.
 - **No crash or hang.** Both calls always end, though that may take very long. No index is out of
-  range, and no integer overflows. Only the three checks below, or running out of memory, can stop one.
+  range, and no integer overflows. Only the four checks below, or running out of memory, can stop one.
 
-**Checked at run time:** that a bin has a width, that a sum falls in the window that starts at it, and
-that pruning leaves a line. Only a bug in the library should make one fail, which stops the call as
+**Checked at run time:** that a bin has a width, that a sum falls in the window that starts at it, that
+pruning leaves a line, and that only a positive charge is blamed for leaving no mass. Only a bug in the library should make one fail, which stops the call as
 running out of memory does. tests/accuracy.tests tries numbers from all over their ranges.
 
 **Only tested:**
@@ -106,8 +107,7 @@ running out of memory does. tests/accuracy.tests tries numbers from all over the
 - Where the valleys are in a row of lines with no empty gap. So it's only tested that a hump is one
   peak, and that faint lines don't join two peaks.
 - That the cutoff doesn't change how peaks are grouped.
-- When a charge is too high, when a work limit is passed, and that the table is checked before the
-  settings.
+- When a positive charge is too high, and when a work limit is passed.
 
 | Tests | What they compare a prediction with |
 |-|-|

@@ -69,7 +69,7 @@ export fn predict(formula: [u8], elements: [Element], settings: Settings) -> Clu
   }
 
   // A bad number in the table or the settings is refused, and a good one is never blamed.
-  // - When the charge is too high, or the work passes a limit that's set, is only tested.
+  // - When a positive charge is too high, or the work passes a limit that's set, is only tested.
   claim if succeeds { is_acceptable(formula, elements, settings) }
   claim if fails problem { is_real(problem, formula, elements, settings) }
 
@@ -111,7 +111,7 @@ fn ion_of(formula: [u8], elements: [Element], settings: Settings) -> Distributio
   electrons = F64(settings.charge) * electron_mass
   neutral = parts.sum(part => F64(part.count) * part.isotopes[0].mass)
   lightest = neutral - electrons
-  if not lightest > 0.0 { fail :bad_setting(:charge) }
+  if not lightest > 0.0 { fail no_mass_left(settings.charge) }
 
   // The least change in the bins' width moves their edges, so a real ion's electrons are left out.
   mass = if electrons.abs() < neutral / 1000.0 { neutral } else { lightest }
@@ -129,11 +129,22 @@ fn ion_of(formula: [u8], elements: [Element], settings: Settings) -> Distributio
   for edit line in whole.lines { line.mass = (line.mass - electrons) / charges }
 
   // The lines' masses were added up in another order than `lightest`, so they may round lower.
-  if not whole.lines.all(line => line.mass > 0.0) { fail :bad_setting(:charge) }
+  if not whole.lines.all(line => line.mass > 0.0) { fail no_mass_left(settings.charge) }
 
   // Merging is paid for before it starts.
   budget.spend(merging.overlapping_pairs(whole.lines, instrument)) catch _ { fail :too_much_work }
   whole
+}
+
+// Only taking electrons away can leave no mass, so any other charge isn't to blame.
+fn no_mass_left(charge: Int) -> Problem {
+  claim charge > 0 and result == :bad_setting(:charge)
+
+  if charge <= 0 {
+    arithmetic_broke("an ion with all of its electrons has no mass")
+  }
+
+  :bad_setting(:charge)
 }
 
 fn cluster_of(ion: Distribution, settings: Settings) -> Cluster {

@@ -15,8 +15,9 @@ spec fn is_real(problem: Problem, formula: [u8], elements: [Element], settings: 
       and parser.is_true_of(mistake, formula, elements)
     :bad_table(flaw) =>
       is_named(flaw.element, formula, elements) and has_flaw(elements, flaw.element, flaw.kind)
-    :bad_setting(setting) => setting is :charge or not is_in_range(settings, setting)
-    :too_much_work => settings.work_limit > 0
+    :bad_setting(setting) => is_table_sound(formula, elements, elements.size)
+      and if setting is :charge { settings.charge > 0 } else { not is_in_range(settings, setting) }
+    :too_much_work => settings.work_limit > 0 and is_acceptable(formula, elements, settings)
   }
 }
 
