@@ -1,7 +1,17 @@
 # Notes
 
 ## Open questions
-None.
+1. Is a shoulder a peak? Rules 3 and 4 disagree when a weak line is over m/R from a tall one, with a
+   slightly weaker line between them. Today it's a peak of its own if that line is under 7/8 of it. So
+   Sn at resolution 34 gives 118.39 and a 6% peak at 123.91, though Gaussian peaks would show one hump
+   with a shoulder. The alternative is to need a dip in the signal, which would hide small peaks
+   beside tall ones.
+2. How deep does a valley have to be? README.md gives today's figures, which assume Gaussian peaks
+   with m/R as their width at half height. An instrument whose R goes by a 10% valley would separate
+   more than is predicted.
+3. Should the library limit its own memory? Today rule 6 holds for memory only if the caller uses
+   `isotopes_TRY` with a limit, as the small caller does. The alternative is a new setting for the most
+   lines, with an error of its own, which changes the C interface.
 
 ## Rules that must always hold
 1. I never lose a peak that reaches my cutoff, however large the molecule is. A peak that I see at a
@@ -35,4 +45,5 @@ None.
 - An element's abundances have to add up to 1 within 0.001, and are then scaled to exactly 1.
   Percentages are refused, and so is a symbol that's listed twice.
 - Masses are from 1e-100 to 1e100, and the resolution from 1 to 1e12, so that doubles can hold the work.
+- The work limit counts each pair of lines that's combined, and each pair that's too close to separate.
 - A charge that would leave the lightest ion with no mass, even by rounding, is refused.

@@ -52,13 +52,15 @@ gigabytes, so if a person types those, give the call a heap with a limit, as hos
   is an error that gives the bytes to underline.
 - **The charge** gives m/z = (mass − charge × the electron's mass) / |charge|. It adds no protons, so
   write those in the formula. With 0, you get neutral masses.
-- **The resolution** R is m/Δm, and is the same at every mass. Two peaks less than m/R apart are merged
-  at their weighted center, and two that are at least that far apart aren't. A row of peaks that are
-  each too close to the next goes by what the instrument would show. Each hump is one peak, and humps
-  with a valley between them stay apart, unless it's shallow. A broad valley has to be a few percent
-  deep, and one that's under m/R across has to be between an eighth and a fifth. So if a cluster's peaks
-  are evenly spaced, rise to one top and then fall, and every gap is under 15/16 of m/R, it's one
-  peak, at its average mass. That's so for any size, charge and cutoff.
+- **The resolution** R is m/Δm, and is the same at every mass. Two peaks less than m/R apart are
+  merged at their weighted center, and two that are at least that far apart aren't. A row of peaks
+  that are each too close to the next goes by what the instrument would show. Each hump is one peak,
+  and humps with a valley between them stay apart, unless it's shallow. A broad valley has to be a
+  few percent deep, and one that's under m/R across has to be between an eighth and a fifth. So if a
+  cluster's peaks are evenly spaced, rise to one top and then fall, and every gap is under 15/16 of
+  m/R, it's one peak, at its average mass. That's so for any size, charge and cutoff. A shoulder can
+  still be a peak of its own, if the lines between it and the top are weaker than it is (see
+  NOTES.md).
 - **At the limit of resolution,** where the gaps are within 1/16 of m/R, peaks may be grouped in any
   way, and a cluster may come back partly merged. Insulin, C257H383N65O77S6, at 5790 gives one single
   peak and then two lumps.
@@ -71,7 +73,8 @@ gigabytes, so if a person types those, give the call a heap with a limit, as hos
   m/R. So fine structure right at the limit of resolution may be grouped either way.
 - **Time** grows with the resolution. Albumin (66 kDa) takes 0.04 s at R = 1e6, and titin (3.8 MDa)
   takes 1 s at 1e7. Sn1000 takes 6 s at 2e5, and far longer at 1e7, so set `work_limit` if a person
-  is waiting. You then get an error, and never a rougher answer.
+  is waiting. You then get an error, and never a rougher answer. A pair usually takes about 10 ns,
+  and up to 400 ns where millions of lines are all separated.
 
 ## What's proved, and what's tested
 **Proved, for every input:**
@@ -80,10 +83,10 @@ gigabytes, so if a person types those, give the call a heap with a limit, as hos
   that's met from the left. An unclosed group is met at the end, and the error points to the innermost.
   Too many atoms are blamed on the symbol or group, with its count, that passes the limit.
 - **Counts.** The atoms of each element are counted exactly, through any depth of groups.
-- **The table and the settings.** A mass, abundance, total, resolution, cutoff or work limit that's out
-  of range is refused, as is a repeated symbol, and none is blamed falsely. Of the table, that covers
-  the elements that the formula names. A bad table is reported before a bad setting, and both before
-  too much work. With no work limit, nothing is refused as too much work.
+- **The table and the settings.** A mass, abundance, total, resolution, cutoff or work limit that's
+  out of range is refused, as is a repeated symbol, and none is blamed falsely. Of the table, that
+  covers the elements that the formula names. A bad table is reported before a bad setting, and both
+  before too much work. With no work limit, nothing is refused as too much work.
 - **Merging.** Every line that was worked out goes into just one peak. A peak has the total probability
   of a run of neighboring lines, and is at their weighted center, as doubles work those out. Every m/z
   is positive, and no two neighboring peaks that you get are too close.
@@ -105,7 +108,7 @@ running out of memory does. tests/accuracy.tests tries numbers from all over the
 - That the lines are the molecule's true ones. That includes scaling the abundances, the charge, the
   blur, that pruning loses no peak that matters, and that the probabilities and `discarded` add up to 1.
 - Where the valleys are in a row of lines with no empty gap. So it's only tested that a hump is one
-  peak, and that faint lines don't join two peaks.
+  peak, that a valley parts two, and that faint lines don't join two.
 - That the cutoff doesn't change how peaks are grouped.
 - When a positive charge is too high, and when a work limit is passed.
 

@@ -2,9 +2,9 @@
 //
 // Think of each line as a triangle whose width at half height is its mass over the resolution, and
 // of the signal as their sum. Two lines alone then have a dip between them exactly when they're at
-// least that width apart, whatever their heights. Where there are many lines, a faint one can't
-// fill the dip between two strong ones, so the answer doesn't depend on which faint ones were
-// pruned.
+// least that width apart, whatever their heights. Where there are many lines, one that's faint
+// enough to be pruned can't fill the dip between two strong ones, so the answer doesn't depend on
+// which were pruned.
 //
 // A row of lines that are each too close to the next gives a rippled signal, so a dip alone doesn't
 // part two peaks. That takes a valley, which is a low stretch at least a width across, or a
