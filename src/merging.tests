@@ -110,6 +110,11 @@ test "a faint line beside a tall one doesn't narrow a gap" {
   expect merged([(0.0, 1.0), (each(0.01, 0.04, 0.2), 1e-9), (1.01, 0.01)]).size == 2
 }
 
+test "a tall line across an empty gap has no say in where the valleys are" {
+  row = [(1.0, 3e-8), (1.625, 3e-8), (2.016, 0.001)]
+  expect merged([(0.0, 1.0)] + row)[1..] == merged(row)
+}
+
 test "a faint line at the top of a hump doesn't make it faint" {
   hump = [(0.0, 1.0), (0.3, 1e-9), (0.6, 1.0)]
   expect merged(hump + [(1.2, 1e-9), (1.7, 10.0)]) == [(0.3, 2.0), (1.7, 10.0)]
