@@ -78,9 +78,29 @@ const tie_fraction = 1e-5
 
 fn exceeds(a: F64, b: F64) -> Bool { a > b * (1.0 + tie_fraction) }
 
-// Returns whether each line is the first one after a valley.
+// Returns whether each line is the first one after a valley, other than an empty gap.
 fn find_starts(lines: [Line], instrument: Instrument) -> List<Bool> {
   claim result.size == lines.size
+
+  // Each row between two empty gaps is searched alone. A heavier line's triangle is a little wider,
+  // so it could reach back across a gap.
+  var is_start = List<Bool>()
+  for at in 0..lines.size {
+    invariant is_start.size <= at and (at < lines.size or is_start.size == at)
+
+    if at + 1 < lines.size and not are_apart(lines, at, at + 1, instrument) { continue }
+    is_start.append(starts_in_row(lines[is_start.size..at + 1], instrument))
+  }
+
+  is_start
+}
+
+fn starts_in_row(lines: [Line], instrument: Instrument) -> List<Bool> {
+  require not lines.is_empty()
+  claim result.size == lines.size
+
+  // Most rows are too narrow to have a valley.
+  if not are_apart(lines, 0, lines.size - 1, instrument) { return List.filled(lines.size, false) }
 
   // A visible line's foot is the first of the drowned lines that lead up to it, or else itself.
   var visible = List<Line>(), signals = List<Signal>(), feet = List<Size>(), foot = 0
@@ -232,7 +252,7 @@ fn next_higher(lines: [Line], humps: [Hump], instrument: Instrument) -> List<Lis
 
   var higher = List.filled(humps.size, List<Size>()), unbeaten = List<Size>()
   for at, hump in humps {
-    // An empty gap is always a valley, so this only saves looking for one.
+    // A gap between visible lines is always a valley, so this only saves looking for one.
     if at > 0 and are_apart(lines, humps[at - 1].last, hump.first, instrument) { unbeaten.clear() }
     while unbeaten.last() is some(earlier) and exceeds(hump.top_height, humps[earlier].top_height) {
       higher[earlier].push(at)
