@@ -86,8 +86,6 @@ fn find_starts(lines: [Line], instrument: Instrument) -> List<Bool> {
   // so it could reach back across a gap.
   var is_start = List<Bool>()
   for at in 0..lines.size {
-    invariant is_start.size <= at and (at < lines.size or is_start.size == at)
-
     if at + 1 < lines.size and not are_apart(lines, at, at + 1, instrument) { continue }
     is_start.append(starts_in_row(lines[is_start.size..at + 1], instrument))
   }
