@@ -1,27 +1,26 @@
 # Notes
 
 ## Open questions
-1. Is a shoulder a peak? Rules 3 and 4 disagree when a weak line is over m/R from a tall one, with a
-   slightly weaker line between them. Today it's a peak of its own if that line is under 7/8 of it. So
-   Sn at resolution 34 gives 118.39 and a 6% peak at 123.91, though Gaussian peaks would show one hump
-   with a shoulder. The alternative is to need a dip in the signal, which would hide small peaks
-   beside tall ones.
-2. How deep does a valley have to be? README.md gives today's figures, which assume Gaussian peaks
-   with m/R as their width at half height. An instrument whose R goes by a 10% valley would separate
-   more than is predicted.
-3. Should the library limit its own memory? Today rule 6 holds for memory only if the caller uses
-   `isotopes_TRY` with a limit, as the small caller does. The alternative is a new setting for the most
-   lines, with an error of its own, which changes the C interface.
+1. Do labeled atoms count toward their element's limit? Today they do, so `C9223372036854775807[13C]`
+   has too many atoms. The alternative is a limit for each label.
+2. Is a term's formula "a formula" when it has a `[` with no digit after it? Today it is, so
+   `[M+[Fe]]+` points to the inner `[`. The alternative is the `F`, the first character that can't belong.
+3. Is an element checked if the ion loses all of it? Today it is, since the formula names it. So a bad
+   entry for Cl refuses `CH3Cl` as `[M-Cl]+`, though `CH3` with charge 1 has peaks.
 
 ## Rules that must always hold
-1. I never lose a peak that reaches my cutoff, however large the molecule is. A peak that I see at a
-   low cutoff is still there at a higher one that it reaches.
-2. The peaks that I get and the probability that was discarded add up to 1.
+1. I never lose a peak that reaches my cutoff, however large the molecule is, with labels or without. A
+   peak that I see at a low cutoff is still there at a higher one that it reaches.
+2. The peaks that I get and the probability that was discarded add up to 1, with labels too.
 3. Peaks that my instrument can't separate come back as one, at their weighted center. One smooth
    hump on my instrument is one peak, whatever my cutoff.
 4. Peaks that my instrument can separate stay apart, even with faint ones between them.
-5. A mistyped formula or an unknown element gets an error that points to the spot, and never a guess.
-6. Nothing that I type, and no bad number in the table or the settings, crashes my software.
+5. A mistyped formula, ion or label, or an unknown element, gets an error that points to the spot, and
+   never a guess.
+6. Nothing that I type, and no bad number in the table or the settings, crashes my software. Limiting
+   memory is my software's job.
+7. An ion gives exactly the peaks of its atoms written out as one formula with its charge.
+8. A loss never takes an atom that isn't there.
 
 ## Other rules
 - Of two peaks, the lighter one's mass sets the width m/R. So R = 100 just separates 100 from 101.
@@ -37,13 +36,26 @@
 - With a cutoff of 0, only probabilities under about 1e-308 are lost, and `discarded` is 0.
 - A symbol is a capital and all the small letters after it. `Co` is never read as `CO`.
 - A count can't be 0 or begin with 0, since `C02` is most likely a slip for `CO2`.
-- Spaces, square brackets, dots, charge signs and a leading count are all errors.
+- In a formula, spaces, dots, charge signs and a leading count are all errors. So is a `[` with no digit
+  after it, which is blamed itself.
 - If several groups are never closed, the error points to the innermost.
-- An element can have at most 2^63 − 1 atoms.
-- The formula is checked first, then the table, then the settings. Only the first problem is reported.
-- Only the elements that the formula names are checked, so a table may list others with no abundances.
+- An element can have at most 2^63 − 1 atoms, counting its labeled ones. In an ion, that's before the
+  losses, and the error points to the `M` with its count, or to the term with its sign, that passes it.
+- The formula is checked first, then the ion, the table and the settings. In the ion, the spelling comes
+  first, then the limit on atoms, then the losses. Only the first problem is reported.
+- Only the elements that the formula, the ion or their labels name are checked, so a table may list
+  others with no abundances.
 - An element's abundances have to add up to 1 within 0.001, and are then scaled to exactly 1.
   Percentages are refused, and so is a symbol that's listed twice.
 - Masses are from 1e-100 to 1e100, and the resolution from 1 to 1e12, so that doubles can hold the work.
 - The work limit counts each pair of lines that's combined, and each pair that's too close to separate.
 - A charge that would leave the lightest ion with no mass, even by rounding, is refused.
+  That's an error in the settings, even if the charge is the ion's.
+- A label's mass number and figure may begin with 0. Figures are compared exactly, however long they are.
+- A label is read from the left, so an unknown element in it comes before a later misspelling. Once it's
+  spelled right, its isotope is checked, then its figure, then that there's an isotope to take the rest.
+- A label is never the same as a bare symbol, even if its element has only that isotope.
+- A term ends at the next sign or at the ion's `]`, and a group that's still open there is never closed.
+- An empty ion is an error, and doesn't mean that there's no ion.
+- An ion's charge can be at most 2^63 − 1, either way.
+- The small caller takes its second argument for an ion unless it's a number.
