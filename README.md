@@ -30,37 +30,46 @@ int main(void) {
   isotopes_Bytes formula = {(const uint8_t *)"(X)2", 4};
   isotopes_Settings settings = {.charge = 0, .resolution = 1000, .cutoff = 0.001, .work_limit = 1000000000};
 
-  isotopes_ClusterOrProblem result = isotopes_predict(formula, (isotopes_ElementSlice){table, 1}, &settings);
-  if (result.kind == isotopes_ClusterOrProblem_failed) {
+  // Without a heap that has a limit, a call that runs out of memory would abort the program.
+  isotopes_Heap heap = {.limit = 1000 * 1000 * 1000};
+  isotopes_ClusterOrProblem result;
+  isotopes_TryStatus status =
+    isotopes_TRY(&heap, result = isotopes_predict(formula, (isotopes_ElementSlice){table, 1}, &settings));
+
+  bool is_ok = status == isotopes_RETURNED && result.kind == isotopes_ClusterOrProblem_ok;
+  if (is_ok) {
+    for (size_t i = 0; i < result.ok.peaks.size; i++) {
+      printf("%g %g\n", result.ok.peaks.data[i].mz, result.ok.peaks.data[i].height);  // 20 0.5, 21 1, 22 0.5
+    }
+  } else if (status == isotopes_RETURNED) {
     isotopes_Text message = isotopes_describe(&result.failed);
     fprintf(stderr, "%.*s\n", (int)message.size, message.data);
     isotopes_drop_Text(&message);
-    return 1;
+  } else {
+    fprintf(stderr, "%s\n", status == isotopes_OUT_OF_MEMORY ? "this needs too much memory" : isotopes_stopped());
   }
 
-  for (size_t i = 0; i < result.ok.peaks.size; i++) {
-    printf("%g %g\n", result.ok.peaks.data[i].mz, result.ok.peaks.data[i].height);  // 20 0.5, 21 1, 22 0.5
-  }
-  isotopes_drop_Cluster(&result.ok);
+  isotopes_free_heap(&heap);  // This frees the result too.
+  return is_ok ? 0 : 1;
 }
 ```
-The library keeps no state, so threads may call it at once. Running out of memory aborts the process,
-unless the call is inside `isotopes_TRY`. A very high resolution with a cutoff near 0 can take many
-gigabytes, so if a person types those, give the call a heap with a limit, as hosts/c/peaks.c does.
+The library keeps no state, so threads may call it at once, each with its own heap. Limiting memory is
+your job, as above: a very high resolution with a cutoff near 0 can take many gigabytes, and running
+out aborts the process unless the call is inside `isotopes_TRY`.
 
 - **The formula** has symbols, counts and parentheses to any depth, as in `((CH3)3C)2O`. Anything else
   is an error that gives the bytes to underline.
 - **The charge** gives m/z = (mass − charge × the electron's mass) / |charge|. It adds no protons, so
   write those in the formula. With 0, you get neutral masses.
-- **The resolution** R is m/Δm, and is the same at every mass. Two peaks less than m/R apart are
-  merged at their weighted center, and two that are at least that far apart aren't. A row of peaks
-  that are each too close to the next goes by what the instrument would show. Each hump is one peak,
-  and humps with a valley between them stay apart, unless it's shallow. A broad valley has to be a
-  few percent deep, and one that's under m/R across has to be between an eighth and a fifth. So if a
-  cluster's peaks are evenly spaced, rise to one top and then fall, and every gap is under 15/16 of
-  m/R, it's one peak, at its average mass. That's so for any size, charge and cutoff. A shoulder can
-  still be a peak of its own, if the lines between it and the top are weaker than it is (see
-  NOTES.md).
+- **The resolution** R is m/Δm, where Δm is a peak's width at half height, and is the same at every
+  mass. Two peaks less than m/R apart are merged at their weighted center, and two that are at least
+  that far apart aren't. A row of peaks that are each too close to the next goes by what the
+  instrument would show. Each hump is one peak, and humps with a valley between them stay apart,
+  unless it's shallow. A broad valley has to be a few percent deep, and one that's under m/R across
+  has to be between an eighth and a fifth. So if a cluster's peaks are evenly spaced, rise to one top
+  and then fall, and every gap is under 15/16 of m/R, it's one peak, at its average mass. That's so
+  for any size, charge and cutoff. A shoulder can still be a peak of its own, if the lines between it
+  and the top are weaker than it is. Sn at 34 gives 118.39, and a 6% peak at 123.91.
 - **At the limit of resolution,** where the gaps are within 1/16 of m/R, peaks may be grouped in any
   way, and a cluster may come back partly merged. Insulin, C257H383N65O77S6, at 5790 gives one single
   peak and then two lumps.

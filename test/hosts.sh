@@ -9,6 +9,16 @@ done
 
 dist/tests
 
+# Callers copy README.md's example, so it has to work, and to survive running out of memory.
+run_example() {
+  sed -n '/^```c$/,/^```$/p' README.md | sed -e '/^```/d' -e "$1" > dist/example.c
+  cc -O2 -Wall -Wextra -Werror -iquote dist/c dist/example.c dist/c/libisotopes.a -pthread -o dist/example
+  dist/example 2>&1 || echo "status $?"
+}
+
+test "$(run_example '' | tr '\n' ,)" = "20 0.5,21 1,22 0.5,"
+test "$(run_example 's/[.]limit = [^}]*/.limit = 1000/' | tr '\n' ,)" = "this needs too much memory,status 1,"
+
 # Chloroform has the pattern that textbooks give for three chlorines.
 heights=$(dist/peaks CHCl3 1 2000 0.02 | awk '/%/ { printf "%.0f:%.0f ", $1, $3 }')
 test "$heights" = "118:100 120:96 122:31 124:3 "
