@@ -16,6 +16,10 @@ pub table MistakeKind  | message: Str {
   empty_group          | "these parentheses are empty"
   unopened_group       | "this parenthesis was never opened"
   unclosed_group       | "this parenthesis is never closed"
+  unknown_isotope      | "no isotope in the table has this mass number"
+  ambiguous_isotope    | "several isotopes in the table have this mass number"
+  bad_percentage       | "a label's percentage has to be over 0, and at most 100"
+  no_other_isotope     | "no other isotope has any abundance, to take the rest of this percentage"
 }
 
 // What's wrong with a formula, and the bytes to underline, counting from 0. All that comes before

@@ -52,6 +52,8 @@ pub spec fn is_true_of(mistake: Mistake, text: [u8], elements: [Element]) -> Boo
     :empty_group => end == start + 2 and text[start] == '(' and text[start + 1] == ')'
     :unopened_group => text[start] == ')' and depth(text, start) == 0
     :unclosed_group => text[start] == '(' and depth(text, text.size) > 0
+    :unknown_isotope | :ambiguous_isotope | :bad_percentage | :no_other_isotope =>
+      text[start] == '[' and text[end - 1] == ']'
     :empty_formula | :too_many_atoms => true
   }
 }
