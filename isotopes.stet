@@ -2,10 +2,12 @@
 
 part src/prediction_rules
 
+import ./src/composition { Atom, Composition, number_in }
 import ./src/convolution { Line, arithmetic_broke }
 import ./src/distribution { Allowance, Budget, Distribution, Part }
-import ./src/elements { Element, Flaw, checked_isotopes, has_flaw, is_sound }
+import ./src/elements { Element, Flaw, Isotope, checked_isotopes, has_flaw, is_sound }
 import ./src/formula as parser { Mistake }
+import ./src/labels { labeled_isotopes }
 import ./src/merging { Instrument }
 
 // In daltons, from CODATA 2022.
@@ -103,7 +105,8 @@ fn ion_of(formula: [u8], elements: [Element], settings: Settings) -> Distributio
   claim if succeeds { is_acceptable(formula, elements, settings) }
   claim if fails problem { is_real(problem, formula, elements, settings) }
 
-  parts = read_parts(formula, elements)
+  atoms = parser.parse(formula, elements) catch mistake { fail :bad_formula(mistake) }
+  parts = parts_of(atoms, elements)
   if not 1.0 <= settings.resolution <= max_resolution { fail :bad_setting(:resolution) }
   if not 0.0 <= settings.cutoff <= 1.0 { fail :bad_setting(:cutoff) }
   if settings.work_limit < 0 { fail :bad_setting(:work_limit) }
@@ -165,36 +168,30 @@ fn cluster_of(ion: Distribution, settings: Settings) -> Cluster {
 }
 
 // The parts are in the table's order, so every way to write a formula gives the very same answer.
-fn read_parts(formula: [u8], elements: [Element]) -> List<Part> fails Problem {
-  // Each element that the formula names has one part, with its own isotopes and all of its atoms.
+fn parts_of(atoms: Composition, elements: [Element]) -> List<Part> fails Problem {
+  // Each kind of atom has one part, with its own isotopes and all of its atoms.
   claim if succeeds {
-    are_parts_of(result, formula, elements, elements.size) and not result.is_empty()
+    are_parts_of(result, composition.kinds_in(atoms), atoms, elements)
   }
 
   claim if succeeds {
     every part in result { not part.isotopes.is_empty() }
   }
 
-  claim if succeeds { is_table_sound(formula, elements, elements.size) }
-  claim if fails :bad_table(flaw) {
-    is_named(flaw.element, formula, elements) and has_flaw(elements, flaw.element, flaw.kind)
-  }
-
-  atoms = parser.parse(formula, elements) catch mistake { fail :bad_formula(mistake) }
   var parts = List<Part>()
-  for index in 0..elements.size {
-    invariant are_parts_of(parts, formula, elements, index)
-    invariant is_table_sound(formula, elements, index)
-    invariant if parts.is_empty() {
-      every element, _ in atoms { element >= index }
-    }
-
-    count = atoms.get(index) else continue
-    isotopes = checked_isotopes(elements, index) catch flaw { fail :bad_table(flaw) }
-    parts.push(Part { isotopes, count })
+  for atom in composition.kinds_in(atoms) {
+    isotopes = isotopes_of(atom, elements) catch flaw { fail :bad_table(flaw) }
+    parts.push(Part { isotopes, count: atoms[:atom(atom)] })
   }
 
   parts
+}
+
+// A label's element is checked just as a bare symbol's is.
+fn isotopes_of(atom: Atom, elements: [Element]) -> List<Isotope> fails Flaw {
+  natural = checked_isotopes(elements, atom.element)
+  label = atom.label else return natural
+  labeled_isotopes(label, elements[atom.element].isotopes)
 }
 
 // The cutoff is relative to the tallest peak, which isn't known yet, so this uses a lower bound. By
@@ -206,7 +203,7 @@ fn allowance_for(parts: [Part], width: F64, cutoff: F64) -> Allowance {
   Allowance { loss: pruning_margin * cutoff * least_tallest, blur: merging.max_blur * width }
 }
 
-fn variance(isotopes: [elements.Isotope]) -> F64 {
+fn variance(isotopes: [Isotope]) -> F64 {
   mean = isotopes.sum(isotope => isotope.abundance * isotope.mass)
   isotopes.sum(isotope => isotope.abundance * (isotope.mass - mean).powi(2))
 }

@@ -1,5 +1,3 @@
-import ./src/elements { Isotope }
-
 fn isotope(mass: F64, abundance: F64) -> Isotope { Isotope { mass, abundance } }
 
 const made_up: [Element; 5] = [

@@ -5,6 +5,7 @@
 
 part formula_rules
 
+import ./composition { Atom, Composition, Tally, number_in }
 import ./elements { Element }
 
 pub table MistakeKind  | message: Str {
@@ -25,9 +26,6 @@ pub table MistakeKind  | message: Str {
 // What's wrong with a formula, and the bytes to underline, counting from 0. All that comes before
 // them is ASCII, so `start` counts characters too.
 pub data Mistake { kind: MistakeKind, start: Int, size: Int }
-
-// The number of atoms of each element, by its index in the table.
-pub type Composition = Map<Size, Int>
 
 // A parenthesis that's still open, and the atoms that came before it at its own depth.
 type OpenGroup { start: Size, before: Composition }
@@ -115,13 +113,7 @@ fn add_symbol(edit atoms: Composition, text: [u8], elements: [Element], at: Size
   end = text.skip(at + 1, small_letters)
   element = elements.find_where(each => each.symbol == text[at..end])
     else fail mistake(:unknown_element, at, end)
-  term: Composition = Map.of_pairs([(element, 1)])
-  prove every other in 0..elements.size {
-    atoms_of(other, text, elements, at + 1)
-      == number_in(atoms, other) + if other == element { count_at(text, end) } else { 0 }
-  }
-
-  add_term(edit atoms, term, text, at, end)
+  add_term(edit atoms, composition.of_one(Atom { element }), text, at, end)
 }
 
 // Adds the atoms `inside` the group that opens at `start` and closes at `at`, and returns where its
@@ -147,9 +139,9 @@ fn add_group(
   claim if fails found { points_to(found, mistake_at(text, elements, at)) }
   claim if fails found { is_true_of(found, text, elements) }
 
-  prove every element in 0..elements.size {
-    atoms_of(element, text, elements, at + 1)
-      == number_in(atoms, element) + number_in(inside, element) * count_at(text, at + 1)
+  prove every tally: Tally {
+    atoms_of(tally, text, elements, at + 1)
+      == number_in(atoms, tally) + number_in(inside, tally) * count_at(text, at + 1)
   }
 
   add_term(edit atoms, inside, text, start, at + 1)
@@ -165,8 +157,8 @@ fn add_term(edit atoms: Composition, term: Composition, text: [u8], start: Size,
   proved require every _, number in atoms { number >= 1 }
   spec times = count_at(text, end)
   spec before = old atoms
-  spec is_too_many = any element, number in term {
-    number_in(before, element) + number * times >= 1 << 63
+  spec is_too_many = any tally, number in term {
+    number_in(before, tally) + number * times >= 1 << 63
   }
 
   claim if succeeds { count_mistake(text, start, end, is_too_many) is none }
@@ -175,13 +167,13 @@ fn add_term(edit atoms: Composition, term: Composition, text: [u8], start: Size,
   }
 
   claim if succeeds {
-    every element: Size {
-      number_in(atoms, element) == number_in(before, element) + number_in(term, element) * times
+    every tally: Tally {
+      number_in(atoms, tally) == number_in(before, tally) + number_in(term, tally) * times
     }
   }
 
   claim if succeeds {
-    every element, number in atoms { number >= 1 and (before.has(element) or term.has(element)) }
+    every tally, number in atoms { number >= 1 and (before.has(tally) or term.has(tally)) }
   }
 
   claim if succeeds { not atoms.is_empty() }
@@ -212,20 +204,7 @@ fn add_term(edit atoms: Composition, term: Composition, text: [u8], start: Size,
     if count_end > end { count_is_positive(text[end..count_end]) }
   }
 
-  for element, number in term {
-    invariant every other: Size {
-      number_in(atoms, other)
-        == number_in(before, other)
-          + if _rest.has(other) { 0 } else { number_in(term, other) * count }
-    }
-
-    invariant every other, n in atoms { n >= 1 and (before.has(other) or term.has(other)) }
-
-    added = number.checked_mul(count) else fail too_many
-    edit total = atoms.get_or_insert(element, 0)
-    total = total.checked_add(added) else fail too_many
-  }
-
+  composition.add(edit atoms, term, count) catch _ { fail too_many }
   count_end
 }
 

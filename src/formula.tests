@@ -11,10 +11,7 @@ fn outcome(text: Str) -> Text {
     return "{e.kind.name} {text[..e.start]}[{text[e.start..end]}]{text[end..]}"
   }
 
-  atoms.entry_list()
-    .sorted_by(each => each.key)
-    .map(each => "{symbols[each.key]}{each.value}")
-    .join(" ")
+  composition.kinds_in(atoms).map(atom => "{symbols[atom.element]}{atoms[:atom(atom)]}").join(" ")
 }
 
 test outcome {
@@ -84,7 +81,9 @@ fn count_atoms(term: Term, times: Int, edit atoms: Composition) fails Overflowed
   match term {
     :atom(element, n) => {
       added = times.checked_mul(n) else fail Overflowed {}
-      atoms[element] = added.checked_add(atoms.get(element) else 0) else fail Overflowed {}
+      for tally in [Tally.element(element), Tally.atom(Atom { element })] {
+        atoms[tally] = added.checked_add(atoms.get(tally) else 0) else fail Overflowed {}
+      }
     }
     :group(first, rest, n) => {
       inner_times = times.checked_mul(n) else fail Overflowed {}

@@ -95,40 +95,40 @@ spec fn count_at(text: [u8], at: Int) -> Int {
   if end == at { 1 } else { value_of_digits(text[at..end], 10) }
 }
 
-// How many atoms of an element there are in the first `size` bytes, or if a group is open there, in
+// How many atoms of a tally there are in the first `size` bytes, or if a group is open there, in
 // that group so far. A symbol or a `)` brings its count with it.
-pub spec fn atoms_of(element: Int, text: [u8], elements: [Element], size: Int) -> Int {
+pub spec fn atoms_of(tally: Tally, text: [u8], elements: [Element], size: Int) -> Int {
   require 0 <= size <= text.size
   decreases size
 
   if size == 0 { return 0 }
   at = size - 1
-  so_far = atoms_of(element, text, elements, at)
+  so_far = atoms_of(tally, text, elements, at)
   match text[at] {
-    'A'..='Z' if element_at(text, elements, at) == element =>
+    'A'..='Z' if counts_symbol(tally, text, elements, at) =>
       so_far + count_at(text, symbol_end(text, at))
     '(' => 0
-    ')' => atoms_of(element, text, elements, innermost_opener(text, at))
+    ')' => atoms_of(tally, text, elements, innermost_opener(text, at))
       + so_far * count_at(text, size)
     else => so_far
   }
 }
 
-// Whether `atoms` has those counts, and lists no element that has none.
+// Whether the bare symbol at `at` adds to this tally.
+spec fn counts_symbol(tally: Tally, text: [u8], elements: [Element], at: Int) -> Bool {
+  require 0 <= at < text.size
+
+  match tally {
+    :element(element) => element_at(text, elements, at) == element
+    :atom(atom) => element_at(text, elements, at) == atom.element and atom.label is none
+  }
+}
+
+// Whether `atoms` has those counts, and lists nothing that has none.
 pub spec fn is_count_of(atoms: Composition, text: [u8], elements: [Element], size: Int) -> Bool {
-  0 <= size <= text.size
-    and is_in_table(atoms, elements.size)
-    and every element in 0..elements.size {
-      number_in(atoms, element) == atoms_of(element, text, elements, size)
-    }
-}
-
-spec fn is_in_table(atoms: Composition, table_size: Int) -> Bool {
-  every element, number in atoms { element < table_size and number >= 1 }
-}
-
-spec fn number_in(atoms: Composition, element: Int) -> Int {
-  if 0 <= element <= 1 << 56 { atoms.get(element) else 0 } else { 0 }
+  0 <= size <= text.size and (every _, number in atoms { number >= 1 }) and every tally: Tally {
+    number_in(atoms, tally) == atoms_of(tally, text, elements, size)
+  }
 }
 
 pub spec data Spot { kind: MistakeKind, start: Int, end: Int }
@@ -182,7 +182,7 @@ spec fn count_mistake(text: [u8], start: Int, end: Int, is_too_many: Bool) -> Sp
 spec fn has_too_many(text: [u8], elements: [Element], size: Int) -> Bool {
   require 0 <= size <= text.size
 
-  any element in 0..elements.size { atoms_of(element, text, elements, size) >= 1 << 63 }
+  any tally: Tally { atoms_of(tally, text, elements, size) >= 1 << 63 }
 }
 
 pub spec fn points_to(mistake: Mistake, expected: Spot?) -> Bool {
@@ -198,8 +198,8 @@ proof fn tail_changes_nothing(text: [u8], elements: [Element], start: Int, end: 
     opener(text, end, level) == opener(text, start, level)
   }
 
-  claim every element in 0..elements.size {
-    atoms_of(element, text, elements, end) == atoms_of(element, text, elements, start)
+  claim every tally: Tally {
+    atoms_of(tally, text, elements, end) == atoms_of(tally, text, elements, start)
   }
 
   claim first_mistake(text, elements, end) == first_mistake(text, elements, start)

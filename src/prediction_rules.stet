@@ -22,7 +22,9 @@ spec fn is_real(problem: Problem, formula: [u8], elements: [Element], settings: 
 }
 
 spec fn is_named(index: Int, formula: [u8], elements: [Element]) -> Bool {
-  parser.atoms_of(index, formula, elements, formula.size) > 0
+  any atom: Atom {
+    atom.element == index and parser.atoms_of(:atom(atom), formula, elements, formula.size) > 0
+  }
 }
 
 // Whether each element that the formula names is sound, among the first `size` of the table.
@@ -41,19 +43,17 @@ spec fn is_in_range(settings: Settings, setting: Setting) -> Bool {
   }
 }
 
-// Whether these are the formula's parts, for the first `size` elements of the table.
-spec fn are_parts_of(parts: [Part], formula: [u8], elements: [Element], size: Int) -> Bool {
-  require 0 <= size <= elements.size <= 1 << 48
-  decreases size
-
-  if size == 0 { return parts.is_empty() }
-  count = parser.atoms_of(size - 1, formula, elements, formula.size)
-  if count == 0 { return are_parts_of(parts, formula, elements, size - 1) }
-  parts.last() is some(part)
-    and part.count == count
-    and (checked_isotopes(elements, size - 1) returns isotopes
-      and identical(part.isotopes, isotopes))
-    and are_parts_of(parts[..parts.size - 1], formula, elements, size - 1)
+// Whether these are the parts of those kinds of atom, in the same order.
+spec fn are_parts_of(
+  parts: [Part],
+  kinds: [Atom],
+  atoms: Composition,
+  elements: [Element],
+) -> Bool {
+  parts.size == kinds.size and every i, atom in kinds {
+    parts[i].count == number_in(atoms, :atom(atom))
+      and (isotopes_of(atom, elements) returns isotopes and identical(parts[i].isotopes, isotopes))
+  }
 }
 
 // Whether this is what's left of an ion's lines, once they're merged and measured against the
