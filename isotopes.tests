@@ -66,6 +66,20 @@ test "every way to write a formula gives the same answer" {
     == predict("A12B6R60", made_up, settings)
 }
 
+test "a label gives its own isotopes, however the formula is written" {
+  expect shown("[11A]A") == "21:0.5 22:0.5 -0"
+  expect shown("[2R:90%]2") == "2:0.01 3:0.18 4:0.81 -0"
+
+  settings = Settings { charge: 1, resolution: 3e4, cutoff: 1e-4 }
+  expect predict("[2R:9.10%]7[1R:30%]7R7[2R:9.2%]7", made_up, settings)
+    == predict("([2R:9.2%]R[1R:30%][2R:9.1%])7", made_up, settings)
+}
+
+test "a label's element is checked, but after the label" {
+  expect shown("[1Bad]") == "element 5 of the table: its abundances don't add up to 1"
+  expect shown("Bad[2Bad]") == "character 4: no isotope in the table has this mass number"
+}
+
 test "a problem says where it is" {
   expect shown("A2(BQ)3") == "character 5: this element isn't in the table"
   expect shown("A2(B") == "character 3: this parenthesis is never closed"

@@ -1,12 +1,14 @@
 // Reads a chemical formula, such as Ca3(PO4)2, and counts its atoms.
 //
 //     formula = term, { term }
-//     term    = (symbol | "(", formula, ")"), [ count ]
+//     term    = (symbol | label | "(", formula, ")"), [ count ]
+//     label   = "[", digits, symbol, [ ":", digits, [ ".", digits ], "%" ], "]"
 
 part formula_rules
 
 import ./composition { Atom, Composition, Tally, number_in }
 import ./elements { Element }
+import ./labels { Spelling }
 
 pub table MistakeKind  | message: Str {
   empty_formula        | "the formula is empty"
@@ -17,6 +19,7 @@ pub table MistakeKind  | message: Str {
   empty_group          | "these parentheses are empty"
   unopened_group       | "this parenthesis was never opened"
   unclosed_group       | "this parenthesis is never closed"
+  unexpected_end       | "this stops short"
   unknown_isotope      | "no isotope in the table has this mass number"
   ambiguous_isotope    | "several isotopes in the table have this mass number"
   bad_percentage       | "a label's percentage has to be over 0, and at most 100"
@@ -74,6 +77,10 @@ pub fn parse(text: [u8], elements: [Element]) -> Composition fails Mistake {
         at = add_symbol(edit atoms, text, elements, at)
         proof tail_changes_nothing(text, elements, start + 1, at)
       }
+      '[' if text.get(at + 1) is some('0'..='9') => {
+        (atom, end) = read_label(text, elements, at)
+        at = add_term(edit atoms, composition.of_one(atom), text, at, end)
+      }
       '(' => {
         groups.push(OpenGroup { start: at, before: replace(edit atoms, Composition()) })
         at += 1
@@ -85,10 +92,7 @@ pub fn parse(text: [u8], elements: [Element]) -> Composition fails Mistake {
         at = add_group(edit atoms, inside, text, elements, group.start, at)
         proof tail_changes_nothing(text, elements, start + 1, at)
       }
-      else => {
-        size = if text.decode_char(at) is some((_, char_size)) { char_size } else { 1 }
-        fail mistake(:unexpected_character, at, at + size)
-      }
+      else => fail unexpected(text, at)
     }
   }
 
@@ -110,10 +114,65 @@ fn add_symbol(edit atoms: Composition, text: [u8], elements: [Element], at: Size
   claim if fails found { points_to(found, mistake_at(text, elements, at)) }
   claim if fails found { is_true_of(found, text, elements) }
 
+  (element, end) = read_symbol(text, elements, at)
+  add_term(edit atoms, composition.of_one(Atom { element }), text, at, end)
+}
+
+// Returns the table's index for the symbol that begins at `at`, and where the symbol ends.
+fn read_symbol(text: [u8], elements: [Element], at: Size) -> (Size, Size) fails Mistake {
+  require at < text.size
+
   end = text.skip(at + 1, small_letters)
   element = elements.find_where(each => each.symbol == text[at..end])
     else fail mistake(:unknown_element, at, end)
-  add_term(edit atoms, composition.of_one(Atom { element }), text, at, end)
+  (element, end)
+}
+
+// Returns the atom of the label that opens at `start`, and where the label ends.
+fn read_label(text: [u8], elements: [Element], start: Size) -> (Atom, Size) fails Mistake {
+  require start < text.size
+
+  symbol_start = skip_digits(text, start + 1)
+  if text.get(symbol_start) is not some('A'..='Z') { fail unexpected(text, symbol_start) }
+  (element, after_symbol) = read_symbol(text, elements, symbol_start)
+
+  var spelling = Spelling { mass_number: text[start + 1..symbol_start], whole: "100", decimals: "" }
+  var at = after_symbol
+  if text.get(at) == ':' {
+    at = skip_digits(text, at + 1)
+    spelling.whole = text[after_symbol + 1..at]
+    if text.get(at) == '.' {
+      point = at
+      at = skip_digits(text, at + 1)
+      spelling.decimals = text[point + 1..at]
+    }
+
+    at = skip_byte(text, at, '%')
+  }
+
+  end = skip_byte(text, at, ']')
+  label = labels.label_of(spelling, elements[element].isotopes) catch kind {
+    fail mistake(kind, start, end)
+  }
+
+  (Atom { element, label }, end)
+}
+
+// Returns the end of the digits that have to be at `at`.
+fn skip_digits(text: [u8], at: Size) -> Size fails Mistake {
+  require at <= text.size
+
+  end = text.skip(at, digits)
+  if end == at { fail unexpected(text, at) }
+  end
+}
+
+// Returns the end of the byte that has to be at `at`.
+fn skip_byte(text: [u8], at: Size, byte: u8) -> Size fails Mistake {
+  require at <= text.size
+
+  if text.get(at) != byte { fail unexpected(text, at) }
+  at + 1
 }
 
 // Adds the atoms `inside` the group that opens at `start` and closes at `at`, and returns where its
@@ -147,8 +206,8 @@ fn add_group(
   add_term(edit atoms, inside, text, start, at + 1)
 }
 
-// Adds the atoms of the symbol or group at `start..end`, times the count that follows it. Returns
-// where that count ends.
+// Adds the atoms of the symbol, label or group at `start..end`, times the count that follows it.
+// Returns where that count ends.
 fn add_term(edit atoms: Composition, term: Composition, text: [u8], start: Size, end: Size) -> Size
     fails Mistake {
   require start < end <= text.size
@@ -206,6 +265,15 @@ fn add_term(edit atoms: Composition, term: Composition, text: [u8], start: Size,
 
   composition.add(edit atoms, term, count) catch _ { fail too_many }
   count_end
+}
+
+// Blames the character at `at`, or the end of the text if that's where `at` is.
+fn unexpected(text: [u8], at: Size) -> Mistake {
+  require at <= text.size
+
+  if at == text.size { return mistake(:unexpected_end, at, at) }
+  size = if text.decode_char(at) is some((_, char_size)) { char_size } else { 1 }
+  mistake(:unexpected_character, at, at + size)
 }
 
 fn mistake(kind: MistakeKind, start: Size, end: Size) -> Mistake {

@@ -1,7 +1,22 @@
 const symbols: [Str; 6] = ["C", "Co", "H", "O", "P", "Uuo"]
 
+// Each element has these, so that only a label of 12 has no other isotope to take a rest.
+const isotopes: [elements.Isotope; 5] = [
+  elements.Isotope { mass: 12.0, abundance: 1.0 },
+  elements.Isotope { mass: 13.0, abundance: 0.0 },
+  elements.Isotope { mass: 14.0, abundance: 0.0 },
+  elements.Isotope { mass: 20.0, abundance: 0.0 },
+  elements.Isotope { mass: 20.1, abundance: 0.0 },
+]
+
 fn read_formula(text: [u8]) -> Composition {
-  parse(text, symbols.map(symbol => Element { symbol, isotopes: [] }))
+  parse(text, symbols.map(symbol => Element { symbol, isotopes }))
+}
+
+fn name_of(atom: Atom) -> Text {
+  label = atom.label else return symbols[atom.element]
+  figure = "{label.figure.whole}.{label.figure.decimals.utf8_lossy()}".trim_suffix(".")
+  "<{isotopes[label.isotope].mass}{symbols[atom.element]} {figure}>"
 }
 
 // Returns the atoms in the table's order, or the mistake with its spot in brackets.
@@ -11,7 +26,7 @@ fn outcome(text: Str) -> Text {
     return "{e.kind.name} {text[..e.start]}[{text[e.start..end]}]{text[end..]}"
   }
 
-  composition.kinds_in(atoms).map(atom => "{symbols[atom.element]}{atoms[:atom(atom)]}").join(" ")
+  composition.kinds_in(atoms).map(atom => "{name_of(atom)}{atoms[:atom(atom)]}").join(" ")
 }
 
 test outcome {
@@ -47,6 +62,59 @@ test outcome {
   "HC9223372036854775808"    => "too_many_atoms H[C9223372036854775808]"
   "C9223372036854775807C"    => "too_many_atoms C9223372036854775807[C]"
   "H(C4000000000)4000000000" => "too_many_atoms H[(C4000000000)4000000000]"
+}
+
+test "a label goes wherever a symbol does" {
+  expect outcome("[13C]") == "<13C 100>1"
+  expect outcome("H[13Co:99.5%]12O") == "<13Co 99.5>12 H1 O1"
+  expect outcome("([13C]H3)2[13C:100.0%]") == "<13C 100>3 H6"
+  expect outcome("[14C][13C][13C:9.50%]C[13C:09.5%]") == "C1 <13C 9.5>2 <13C 100>1 <14C 100>1"
+}
+
+// Returns the mistake's kind, where it starts and the bytes that it covers.
+fn blamed(text: Str) -> Text {
+  _ = read_formula(text) catch e {
+    return "{e.kind.name} {e.start} {text[e.start..e.start + e.size]}".trim()
+  }
+
+  "nothing"
+}
+
+test blamed {
+  "H[Co(CO)6]"                 => "unexpected_character 1 ["
+  "H["                         => "unexpected_character 1 ["
+  "H]"                         => "unexpected_character 1 ]"
+  "[13]"                       => "unexpected_character 3 ]"
+  "[13c]"                      => "unexpected_character 3 c"
+  "[13C2]"                     => "unexpected_character 4 2"
+  "[13CH]"                     => "unexpected_character 4 H"
+  "([13C)"                     => "unexpected_character 5 )"
+  "[13C%]"                     => "unexpected_character 4 %"
+  "[13C:%]"                    => "unexpected_character 5 %"
+  "[13C:.5%]"                  => "unexpected_character 5 ."
+  "[13C:5.%]"                  => "unexpected_character 7 %"
+  "[13C:5.5.5%]"               => "unexpected_character 8 ."
+  "[13C:0.99]"                 => "unexpected_character 9 ]"
+  "[13C:99％]"                 => "unexpected_character 7 ％"
+  "[13C:99%%]"                 => "unexpected_character 8 %"
+  "[13C]o"                     => "unexpected_character 5 o"
+  "[15C:101"                   => "unexpected_end 8"
+  "([13C"                      => "unexpected_end 5"
+  "[13Xx"                      => "unknown_element 3 Xx"
+  "[13C]02"                    => "bad_count 5 02"
+  "H4[15C]0"                   => "unknown_isotope 2 [15C]"
+  "[15C:101%]"                 => "unknown_isotope 0 [15C:101%]"
+  "[20C]2"                     => "ambiguous_isotope 0 [20C]"
+  "[13C:101%]"                 => "bad_percentage 0 [13C:101%]"
+  "[12C:0%]"                   => "bad_percentage 0 [12C:0%]"
+  "[12C:99%]"                  => "no_other_isotope 0 [12C:99%]"
+  "C9223372036854775806[13C]"  => "nothing"
+  "C9223372036854775806[13C]2" => "too_many_atoms 20 [13C]2"
+}
+
+test "a label that stops short anywhere is blamed at its end" {
+  size = each(2..12)
+  expect blamed("[13Co:99.5%]"[..size]) == "unexpected_end {size}"
 }
 
 test "bytes that aren't text are mistakes too" {

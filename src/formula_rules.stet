@@ -54,7 +54,7 @@ pub spec fn is_true_of(mistake: Mistake, text: [u8], elements: [Element]) -> Boo
     :unclosed_group => text[start] == '(' and depth(text, text.size) > 0
     :unknown_isotope | :ambiguous_isotope | :bad_percentage | :no_other_isotope =>
       text[start] == '[' and text[end - 1] == ']'
-    :empty_formula | :too_many_atoms => true
+    :empty_formula | :unexpected_end | :too_many_atoms => true
   }
 }
 
