@@ -24,10 +24,11 @@ pub table MistakeKind  | message: Str {
   ambiguous_isotope    | "several isotopes in the table have this mass number"
   bad_percentage       | "a label's percentage has to be over 0, and at most 100"
   no_other_isotope     | "no other isotope has any abundance, to take the rest of this percentage"
+  charge_too_large     | "this charge is too large to count"
 }
 
-// What's wrong with a formula, and the bytes to underline, counting from 0. All that comes before
-// them is ASCII, so `start` counts characters too.
+// What's wrong with a formula or an ion, and the bytes to underline, counting from 0. All that
+// comes before them is ASCII, so `start` counts characters too. If it stops short, `size` is 0.
 pub data Mistake { kind: MistakeKind, start: Int, size: Int }
 
 // A parenthesis that's still open, and the atoms that came before it at its own depth.
@@ -168,7 +169,7 @@ fn skip_digits(text: [u8], at: Size) -> Size fails Mistake {
 }
 
 // Returns the end of the byte that has to be at `at`.
-fn skip_byte(text: [u8], at: Size, byte: u8) -> Size fails Mistake {
+pub fn skip_byte(text: [u8], at: Size, byte: u8) -> Size fails Mistake {
   require at <= text.size
 
   if text.get(at) != byte { fail unexpected(text, at) }
@@ -246,29 +247,30 @@ fn add_term(edit atoms: Composition, term: Composition, text: [u8], start: Size,
     found.kind is :bad_count | :too_many_atoms and is_true_of(found, text, [])
   }
 
-  count_end = text.skip(end, digits)
+  count = read_count(text, end)
+  too_many = mistake(:too_many_atoms, start, count.end)
+  composition.add(edit atoms, term, count.value else fail too_many) catch _ { fail too_many }
+  count.end
+}
+
+// `value` is none if it's too large for an Int.
+pub data WrittenCount { value: Int?, end: Size }
+
+// Reads the count at `at`, which is 1 if none is written.
+pub fn read_count(text: [u8], at: Size) -> WrittenCount fails Mistake {
+  require at <= text.size
+
+  end = text.skip(at, digits)
+  if end == at { return WrittenCount { value: 1, end } }
 
   // C02 is most likely a slip for CO2, so it mustn't be read as two carbons.
-  if count_end > end and text[end] == '0' { fail mistake(:bad_count, end, count_end) }
-
-  too_many = mistake(:too_many_atoms, start, count_end)
-  count = if count_end == end {
-    1
-  } else {
-    text[end..count_end].parse_digits(10) else fail too_many
-  }
-
-  prove count == times
-  prove count >= 1 by {
-    if count_end > end { count_is_positive(text[end..count_end]) }
-  }
-
-  composition.add(edit atoms, term, count) catch _ { fail too_many }
-  count_end
+  if text[at] == '0' { fail mistake(:bad_count, at, end) }
+  proof count_is_positive(text[at..end])
+  WrittenCount { value: text[at..end].parse_digits(10), end }
 }
 
 // Blames the character at `at`, or the end of the text if that's where `at` is.
-fn unexpected(text: [u8], at: Size) -> Mistake {
+pub fn unexpected(text: [u8], at: Size) -> Mistake {
   require at <= text.size
 
   if at == text.size { return mistake(:unexpected_end, at, at) }
@@ -276,6 +278,6 @@ fn unexpected(text: [u8], at: Size) -> Mistake {
   mistake(:unexpected_character, at, at + size)
 }
 
-fn mistake(kind: MistakeKind, start: Size, end: Size) -> Mistake {
+pub fn mistake(kind: MistakeKind, start: Size, end: Size) -> Mistake {
   Mistake { kind, start, size: end - start }
 }

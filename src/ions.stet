@@ -1,0 +1,74 @@
+// Reads an ion, such as [2M+Na-H2O]+, and counts its atoms.
+//
+//     ion  = "[", [ count ], "M", { term }, "]", [ count ], sign
+//     term = sign, [ count ], formula
+
+import ./composition { Composition }
+import ./elements { Element }
+import ./formula { Mistake, mistake, read_count, skip_byte, unexpected }
+
+// A gain or a loss, at `start..end` of the ion with its sign. `times` is none if it's too large for
+// an Int.
+data Term { is_loss: Bool, times: Int?, atoms: Composition, start: Size, end: Size }
+
+// The first term is the molecule, with its count.
+data Recipe { terms: List<Term>, charge: Int }
+
+fn read_recipe(text: [u8], molecule: Composition, elements: [Element]) -> Recipe fails Mistake {
+  copies = read_count(text, skip_byte(text, 0, '['))
+  var at = skip_byte(text, copies.end, 'M')
+  var terms: List<Term> = [
+    Term { is_loss: false, times: copies.value, atoms: molecule, start: 1, end: at },
+  ]
+  while text.get(at) is some('+' | '-') {
+    term = read_term(text, elements, at)
+    at = term.end
+    terms.push(term)
+  }
+
+  Recipe { terms, charge: read_charge(text, skip_byte(text, at, ']')) }
+}
+
+// Reads the term whose sign is at `start`.
+fn read_term(text: [u8], elements: [Element], start: Size) -> Term fails Mistake {
+  require start < text.size
+
+  count = read_count(text, start + 1)
+  end = term_end(text, count.end)
+  atoms = formula.parse(text[count.end..end], elements) catch found {
+    // Where the term stops short, the ion may not.
+    if found.kind is :empty_formula | :unexpected_end { fail unexpected(text, end) }
+    fail Mistake { ..found, start: count.end + found.start }
+  }
+
+  Term { is_loss: text[start] == '-', times: count.value, atoms, start, end }
+}
+
+// A term goes on to the next sign, or to a `]` that doesn't close a label.
+fn term_end(text: [u8], from: Size) -> Size {
+  require from <= text.size
+
+  var is_in_label = false
+  for at in from..text.size {
+    match text[at] {
+      '+' | '-' => return at
+      '[' => is_in_label = true
+      ']' if is_in_label => is_in_label = false
+      ']' => return at
+      else => {}
+    }
+  }
+
+  text.size
+}
+
+// Reads all of the text from `start`, which is just after the ion's `]`.
+fn read_charge(text: [u8], start: Size) -> Int fails Mistake {
+  require start <= text.size
+
+  count = read_count(text, start)
+  size = count.value else fail mistake(:charge_too_large, start, count.end)
+  if text.get(count.end) is not some('+' | '-') { fail unexpected(text, count.end) }
+  if count.end + 1 < text.size { fail unexpected(text, count.end + 1) }
+  if text[count.end] == '+' { size } else { -size }
+}
