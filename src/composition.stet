@@ -13,6 +13,7 @@ pub type Tally = atom(Atom) | element(Size)
 pub type Composition = Map<Tally, Int>
 
 pub data TooManyAtoms {}
+pub data TooFewAtoms {}
 
 pub fn of_one(atom: Atom) -> Composition {
   Map.of_pairs([(Tally.element(atom.element), 1), (Tally.atom(atom), 1)])
@@ -24,6 +25,20 @@ pub fn add(edit atoms: Composition, more: Composition, times: Int) fails TooMany
     edit total = atoms.get_or_insert(tally, 0)
     total = total.checked_add(added) else fail TooManyAtoms {}
   }
+}
+
+// A kind of atom that's all lost stays listed, with 0, so that its element is still checked.
+pub fn remove(edit atoms: Composition, loss: Composition, times: Int) fails TooFewAtoms {
+  for tally, number in loss {
+    taken = number.checked_mul(times) else fail TooFewAtoms {}
+    edit left = atoms.get(tally) else fail TooFewAtoms {}
+    if left < taken { fail TooFewAtoms {} }
+    left -= taken
+  }
+}
+
+pub fn has_atoms(atoms: Composition) -> Bool {
+  atoms.any((tally, number) => tally is :atom(_) and number > 0)
 }
 
 // Returns the kinds of atom in the table's order, which doesn't depend on how they were written.

@@ -25,6 +25,8 @@ pub table MistakeKind  | message: Str {
   bad_percentage       | "a label's percentage has to be over 0, and at most 100"
   no_other_isotope     | "no other isotope has any abundance, to take the rest of this percentage"
   charge_too_large     | "this charge is too large to count"
+  missing_atoms        | "there aren't enough of these atoms to lose"
+  no_atoms_left        | "this ion has no atoms left"
 }
 
 // What's wrong with a formula or an ion, and the bytes to underline, counting from 0. All that

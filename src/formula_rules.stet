@@ -55,7 +55,7 @@ pub spec fn is_true_of(mistake: Mistake, text: [u8], elements: [Element]) -> Boo
     :unknown_isotope | :ambiguous_isotope | :bad_percentage | :no_other_isotope =>
       text[start] == '[' and text[end - 1] == ']'
     :empty_formula | :unexpected_end | :too_many_atoms => true
-    :charge_too_large => false
+    :charge_too_large | :missing_atoms | :no_atoms_left => false
   }
 }
 

@@ -7,12 +7,44 @@ import ./composition { Composition }
 import ./elements { Element }
 import ./formula { Mistake, mistake, read_count, skip_byte, unexpected }
 
+pub data Ion { atoms: Composition, charge: Int }
+
 // A gain or a loss, at `start..end` of the ion with its sign. `times` is none if it's too large for
 // an Int.
 data Term { is_loss: Bool, times: Int?, atoms: Composition, start: Size, end: Size }
 
 // The first term is the molecule, with its count.
 data Recipe { terms: List<Term>, charge: Int }
+
+// Returns the ion that `text` makes of a molecule. All of its spelling is read before any counting.
+pub fn parse(text: [u8], molecule: Composition, elements: [Element]) -> Ion fails Mistake {
+  recipe = read_recipe(text, molecule, elements)
+  var atoms = add_gains(recipe.terms)
+  take_losses(edit atoms, recipe.terms)
+  if not composition.has_atoms(atoms) { fail mistake(:no_atoms_left, 0, text.size) }
+  Ion { atoms, charge: recipe.charge }
+}
+
+fn add_gains(terms: [Term]) -> Composition fails Mistake {
+  var atoms = Composition()
+  for term in terms {
+    if term.is_loss { continue }
+    too_many = mistake(:too_many_atoms, term.start, term.end)
+    composition.add(edit atoms, term.atoms, term.times else fail too_many) catch _ { fail too_many }
+  }
+
+  atoms
+}
+
+fn take_losses(edit atoms: Composition, terms: [Term]) fails Mistake {
+  for term in terms {
+    if not term.is_loss { continue }
+    missing = mistake(:missing_atoms, term.start, term.end)
+    composition.remove(edit atoms, term.atoms, term.times else fail missing) catch _ {
+      fail missing
+    }
+  }
+}
 
 fn read_recipe(text: [u8], molecule: Composition, elements: [Element]) -> Recipe fails Mistake {
   copies = read_count(text, skip_byte(text, 0, '['))

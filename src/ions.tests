@@ -71,3 +71,54 @@ test "an ion that stops short anywhere is blamed at its end" {
   expected = if size == 12 { "unexpected_character 11 [" } else { "unexpected_end {size}" }
   expect spelling(whole[..size]) == expected
 }
+
+// Returns the ion's atoms, with a star for each label, or else the mistake.
+fn outcome(molecule: Str, text: Str) -> Text {
+  ion = parse(text, formula.parse(molecule, all_elements()), all_elements()) catch found {
+    return blamed(text, found)
+  }
+
+  composition.kinds_in(ion.atoms)
+    .map(
+      atom => "{symbols[atom.element]}{if atom.label is none { "" } else { "*" }}{ion.atoms[:atom(atom)]}"
+    )
+    .join(" ")
+}
+
+test "counts multiply the molecule and whole terms" {
+  expect outcome("CH4", "[M]+") == "C1 H4"
+  expect outcome("CH4", "[3M+2H2O-4H]+") == "C3 H12 O2"
+  expect outcome("CH4", "[2M-2(CH2)]2-") == "C0 H4"
+}
+
+test "all gains come before any loss, and losses are taken from the left" {
+  expect outcome("CH4", each("[M-H2O+O]+", "[M+O-H2O]+")) == "C1 H2 O0"
+  expect outcome("CCl4", "[M-2Cl-3Cl-H]+") == "missing_atoms 6 -3Cl"
+  expect outcome("CCl4", "[M-H-5Cl]+") == "missing_atoms 2 -H"
+  expect outcome("CCl4", "[M-CCl4-Cl]+") == "missing_atoms 7 -Cl"
+  expect outcome("CCl4", "[M-CCl4]+") == "no_atoms_left 0 [M-CCl4]+"
+}
+
+test "a loss takes only what it names" {
+  expect outcome("C[2H]", "[M-H]-") == "missing_atoms 2 -H"
+  expect outcome("CH", "[M-[2H]]-") == "missing_atoms 2 -[2H]"
+  expect outcome("C[2H:99%]", "[M-[2H]]-") == "missing_atoms 2 -[2H]"
+  expect outcome("H[2H]", "[M-[2H:100.0%]]-") == "H1 H*0"
+}
+
+test "the limit on atoms holds before the losses" {
+  most = Int.max_value()
+  expect outcome("H", "[{most}M-H]+") == "H{most - 1}"
+  expect outcome("H", "[{most}M-H+H]+") == "too_many_atoms 23 +H"
+  expect outcome("H", "[{most}M+[2H]]+") == "too_many_atoms 21 +[2H]"
+  expect outcome("H2", "[{most}M]+") == "too_many_atoms 1 {most}M"
+  expect outcome("H", "[M+{most}0C]+") == "too_many_atoms 2 +{most}0C"
+  expect outcome("H", "[M+C{most}0]+") == "too_many_atoms 3 C{most}0"
+  expect outcome("H", "[M-{most}H2]+") == "missing_atoms 2 -{most}H2"
+  expect outcome("H", "[M-{most}0H]+") == "missing_atoms 2 -{most}0H"
+}
+
+test "the spelling comes before the losses" {
+  expect outcome("CCl4", "[M-H+Xx]+") == "unknown_element 5 Xx"
+  expect outcome("CCl4", "[M-H]") == "unexpected_end 5"
+}
