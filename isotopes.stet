@@ -7,6 +7,7 @@ import ./src/convolution { Line, arithmetic_broke }
 import ./src/distribution { Allowance, Budget, Distribution, Part }
 import ./src/elements { Element, Flaw, Isotope, checked_isotopes, has_flaw, is_sound }
 import ./src/formula as parser { Mistake }
+import ./src/ions
 import ./src/labels { labeled_isotopes }
 import ./src/merging { Instrument }
 
@@ -18,7 +19,7 @@ export const max_resolution = 1e12
 
 pub data Settings {
   // The ion's charge, which is negative if it has extra electrons. With 0, peaks are at neutral
-  // masses.
+  // masses. With `predict_ion`, it has to be 0 or the charge that's written in the ion.
   charge: Int,
 
   // m/Δm, from 1 to max_resolution. At 1000, a peak at 500 is separated from one at 500.5.
@@ -46,16 +47,23 @@ pub table Setting | message: Str {
   resolution      | "the resolution isn't from 1 to 1e12"
   cutoff          | "the cutoff isn't from 0 to 1"
   work_limit      | "the work limit is negative"
+  ion_charge      | "the charge is neither 0 nor the ion's"
 }
 
-pub type Problem = bad_formula(Mistake) | bad_table(Flaw) | bad_setting(Setting) | too_much_work
+// C numbers the cases in order, here and in each table of kinds, so a new one goes last.
+pub type Problem =
+  | bad_formula(Mistake)
+  | bad_table(Flaw)
+  | bad_setting(Setting)
+  | too_much_work
+  | bad_ion(Mistake)
 
 // Pruning may take this fraction of the smallest peak that matters, from all the peaks together.
 const pruning_margin = 1e-6
 
 // Returns the peaks of an ion, given its whole formula, including any protons that it has gained.
-// The formula needs no zero byte after it. Only the elements that it names are checked, and nothing
-// is kept from the arguments.
+// It may have labels, such as [13C] or [15N:98%], and needs no zero byte after it. Only the
+// elements that it names are checked, and nothing is kept from the arguments.
 export fn predict(formula: [u8], elements: [Element], settings: Settings) -> Cluster fails Problem {
   // A formula is refused exactly when it has a mistake, and the error points to the first one.
   spec first_mistake = parser.first_mistake(formula, elements, 0)
@@ -100,13 +108,30 @@ export fn predict(formula: [u8], elements: [Element], settings: Settings) -> Clu
   cluster_of(ion_of(formula, elements, settings), settings)
 }
 
+// Returns the peaks of an ion such as [M+H]+ or [2M+Na-H2O]2+, where M is `formula`. They're just
+// what `predict` gives for its atoms and its charge. Neither text needs a zero byte after it.
+export fn predict_ion(formula: [u8], ion: [u8], elements: [Element], settings: Settings) -> Cluster
+    fails Problem {
+  molecule = parser.parse(formula, elements) catch mistake { fail :bad_formula(mistake) }
+  made = ions.parse(ion, molecule, elements) catch mistake { fail :bad_ion(mistake) }
+  parts = parts_of(made.atoms, elements)
+  if settings.charge != 0 and settings.charge != made.charge { fail :bad_setting(:ion_charge) }
+
+  charged = Settings { ..settings, charge: made.charge }
+  cluster_of(lines_of(parts, charged), charged)
+}
+
 // Checks the arguments, and returns the ion's lines by their m/z.
 fn ion_of(formula: [u8], elements: [Element], settings: Settings) -> Distribution fails Problem {
   claim if succeeds { is_acceptable(formula, elements, settings) }
   claim if fails problem { is_real(problem, formula, elements, settings) }
 
   atoms = parser.parse(formula, elements) catch mistake { fail :bad_formula(mistake) }
-  parts = parts_of(atoms, elements)
+  lines_of(parts_of(atoms, elements), settings)
+}
+
+// Checks the settings, and returns the lines of the ion that has these parts.
+fn lines_of(parts: [Part], settings: Settings) -> Distribution fails Problem {
   if not 1.0 <= settings.resolution <= max_resolution { fail :bad_setting(:resolution) }
   if not 0.0 <= settings.cutoff <= 1.0 { fail :bad_setting(:cutoff) }
   if settings.work_limit < 0 { fail :bad_setting(:work_limit) }
@@ -181,7 +206,8 @@ fn parts_of(atoms: Composition, elements: [Element]) -> List<Part> fails Problem
   var parts = List<Part>()
   for atom in composition.kinds_in(atoms) {
     isotopes = isotopes_of(atom, elements) catch flaw { fail :bad_table(flaw) }
-    parts.push(Part { isotopes, count: atoms[:atom(atom)] })
+    count = atoms[:atom(atom)]
+    if count > 0 { parts.push(Part { isotopes, count }) }
   }
 
   parts
@@ -245,6 +271,7 @@ export fn describe(problem: Problem) -> Text {
 
   match problem {
     :bad_formula(mistake) => "character {i128(mistake.start) + 1}: {mistake.kind.message}"
+    :bad_ion(mistake) => "character {i128(mistake.start) + 1} of the ion: {mistake.kind.message}"
     :bad_table(flaw) => "element {i128(flaw.element) + 1} of the table: {flaw.kind.message}"
     :bad_setting(setting) => setting.message
     :too_much_work => "this needs more than the work limit: raise that, or lower the resolution"

@@ -162,3 +162,23 @@ test "the formula is checked first, then the table, then the settings" {
   expect predict("Bad)", made_up, bad) fails :bad_formula(_)
   expect predict("Bad", made_up, bad) fails :bad_table(_)
 }
+
+test "an ion is checked after the formula, and before the table and the settings" {
+  bad = Settings { ..sharp, charge: 2, resolution: 0.0 }
+  expect predict_ion("Bad)", "M", made_up, bad) fails :bad_formula(_)
+  expect predict_ion("Bad", "[M-A]+", made_up, bad) fails :bad_ion(_)
+  expect predict_ion("Bad", "[M]+", made_up, bad) fails :bad_table(_)
+  expect predict_ion("A", "[M]+", made_up, bad) fails :bad_setting(:ion_charge)
+  expect predict_ion("A", "[M]2+", made_up, bad) fails :bad_setting(:resolution)
+  expect predict_ion("A", "[M]18229+", made_up, sharp) fails :bad_setting(:charge)
+}
+
+test "an element is checked even if it's only in the ion, or is all lost" {
+  (formula, ion) = each(("A", "[M+Bad]+"), ("ABad", "[M-Bad]+"), ("A", "[M-[1Bad]+[1Bad]]+"))
+  expect predict_ion(formula, ion, made_up, sharp) fails :bad_table(Flaw { element: 4, .. })
+}
+
+test "a message says if its problem is in the ion" {
+  problem = Problem.bad_ion(Mistake { kind: :missing_atoms, start: 2, size: 2 })
+  expect describe(problem) == "character 3 of the ion: there aren't enough of these atoms to lose"
+}

@@ -13,6 +13,7 @@ spec fn is_real(problem: Problem, formula: [u8], elements: [Element], settings: 
   match problem {
     :bad_formula(mistake) => parser.points_to(mistake, parser.first_mistake(formula, elements, 0))
       and parser.is_true_of(mistake, formula, elements)
+    :bad_ion(_) => false
     :bad_table(flaw) =>
       is_named(flaw.element, formula, elements) and has_flaw(elements, flaw.element, flaw.kind)
     :bad_setting(setting) => is_table_sound(formula, elements, elements.size)
@@ -36,7 +37,7 @@ spec fn is_table_sound(formula: [u8], elements: [Element], size: Int) -> Bool {
 
 spec fn is_in_range(settings: Settings, setting: Setting) -> Bool {
   match setting {
-    :charge => true
+    :charge | :ion_charge => true
     :resolution => 1.0 <= settings.resolution <= 1e12
     :cutoff => 0.0 <= settings.cutoff <= 1.0
     :work_limit => settings.work_limit >= 0
