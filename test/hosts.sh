@@ -30,6 +30,29 @@ test "$message" = "C6H5(CH2Xe)2
         ^~
 character 9: this element isn't in the table"
 
+# An ion goes in place of the charge.
+first_peak() { dist/peaks "$@" 5000 0.001 | awk '/%/ && !seen++ { print $1 }'; }
+test "$(dist/peaks C8H10N4O2 '[M+H]+' 5000 0.001)" = "$(dist/peaks C8H11N4O2 1 5000 0.001)"
+test "$(first_peak C8H10N4O2 '[M+K]+')" = 233.04353
+test "$(first_peak C8H10N4O2 '[2M+Na]+')" = 411.14997
+test "$(first_peak '[13C]6H12O6' '[M-H]-')" = 185.07624
+
+refusal() { dist/peaks "$@" 5000 0.001 2>&1 || echo "status $?"; }
+test "$(refusal CCl4 '[M-2Cl-3Cl]+')" = "[M-2Cl-3Cl]+
+      ^~~~
+character 7 of the ion: there aren't enough of these atoms to lose
+status 1"
+test "$(refusal CH4 '[M+H]')" = "[M+H]
+     ^
+character 6 of the ion: this stops short
+status 1"
+test "$(refusal CH4 M+H)" = "M+H
+^
+character 1 of the ion: this character can't go here
+status 1"
+test "$(refusal CH4 1.5)" = "usage: peaks FORMULA CHARGE|ION RESOLUTION CUTOFF
+status 2"
+
 # This is well within the work limit, but would take over 3 GB.
 status=0
 message=$(dist/peaks C100H100N30O20 0 1e12 0 2>&1 > /dev/null) || status=$?

@@ -24,6 +24,12 @@ static isotopes_ClusterOrProblem predict(const char *formula, isotopes_Settings 
   return isotopes_predict(bytes, (isotopes_ElementSlice){table, COUNT(table)}, &settings);
 }
 
+static isotopes_ClusterOrProblem predict_ion(const char *formula, const char *ion, isotopes_Settings settings) {
+  isotopes_Bytes formula_bytes = {(const uint8_t *)formula, strlen(formula)};
+  isotopes_Bytes ion_bytes = {(const uint8_t *)ion, strlen(ion)};
+  return isotopes_predict_ion(formula_bytes, ion_bytes, (isotopes_ElementSlice){table, COUNT(table)}, &settings);
+}
+
 static bool is_near(double a, double b) { return fabs(a - b) <= 1e-9; }
 
 // Compares a result with the expected peaks, and frees it.
@@ -90,6 +96,22 @@ static void test_problems(void) {
   EXPECT(problem.kind == isotopes_Problem_bad_formula);
 }
 
+static void test_ions(void) {
+  EXPECT_PEAKS(predict("[11A:75%]", sharp), 0, {10, 0.25, 1.0 / 3}, {11, 0.75, 1});
+  EXPECT_PEAKS(predict_ion("AM", "[2M+[11A]-2A]-", sharp), 0, {21 + isotopes_electron_mass, 1, 1});
+
+  isotopes_Problem problem = problem_of(predict_ion("AM", "[M-2A]+", sharp));
+  EXPECT(problem.kind == isotopes_Problem_bad_ion && problem.bad_ion.kind == isotopes_MistakeKind_missing_atoms);
+  EXPECT(problem.bad_ion.start == 2 && problem.bad_ion.size == 3);
+
+  problem = problem_of(predict_ion("A", "[M]+", (isotopes_Settings){.charge = 2, .resolution = 1}));
+  EXPECT(problem.kind == isotopes_Problem_bad_setting && problem.bad_setting == isotopes_Setting_ion_charge);
+}
+
+// Older software may have stored these numbers.
+_Static_assert(isotopes_Problem_too_much_work == 3 && isotopes_MistakeKind_unclosed_group == 7 &&
+               isotopes_Setting_work_limit == 3, "a new case goes last");
+
 static void test_running_out_of_memory(void) {
   isotopes_Heap heap = {.limit = 100 * 1000};
   EXPECT(isotopes_TRY(&heap, predict("A9999", sharp)) != isotopes_RETURNED);
@@ -97,7 +119,10 @@ static void test_running_out_of_memory(void) {
 }
 
 static void *repeat_tests(void *unused) {
-  for (int i = 0; i < 100; i++) test_peaks();
+  for (int i = 0; i < 100; i++) {
+    test_peaks();
+    test_ions();
+  }
   return unused;
 }
 
@@ -110,6 +135,7 @@ static void test_threads(void) {
 int main(void) {
   test_peaks();
   test_problems();
+  test_ions();
   test_running_out_of_memory();
   test_threads();
   puts("The C tests passed.");
