@@ -15,16 +15,20 @@ pub type Composition = Map<Tally, Int>
 pub data TooManyAtoms {}
 pub data TooFewAtoms {}
 
-pub fn of_one(atom: Atom) -> Composition {
-  Map.of_pairs([(Tally.element(atom.element), 1), (Tally.atom(atom), 1)])
+pub fn add_atom(edit atoms: Composition, atom: Atom, count: Int) fails TooManyAtoms {
+  add_to(edit atoms, :element(atom.element), count)
+  add_to(edit atoms, :atom(atom), count)
 }
 
 pub fn add(edit atoms: Composition, more: Composition, times: Int) fails TooManyAtoms {
   for tally, number in more {
-    added = number.checked_mul(times) else fail TooManyAtoms {}
-    edit total = atoms.get_or_insert(tally, 0)
-    total = total.checked_add(added) else fail TooManyAtoms {}
+    add_to(edit atoms, tally, number.checked_mul(times) else fail TooManyAtoms {})
   }
+}
+
+fn add_to(edit atoms: Composition, tally: Tally, added: Int) fails TooManyAtoms {
+  edit total = atoms.get_or_insert(tally, 0)
+  total = total.checked_add(added) else fail TooManyAtoms {}
 }
 
 // A kind of atom that's all lost stays listed, with 0, so that its element is still checked.

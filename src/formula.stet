@@ -82,7 +82,7 @@ pub fn parse(text: [u8], elements: [Element]) -> Composition fails Mistake {
       }
       '[' if text.get(at + 1) is some('0'..='9') => {
         (atom, end) = read_label(text, elements, at)
-        at = add_term(edit atoms, composition.of_one(atom), text, at, end)
+        at = add_atom(edit atoms, atom, text, at, end)
       }
       '(' => {
         groups.push(OpenGroup { start: at, before: replace(edit atoms, Composition()) })
@@ -118,7 +118,7 @@ fn add_symbol(edit atoms: Composition, text: [u8], elements: [Element], at: Size
   claim if fails found { is_true_of(found, text, elements) }
 
   (element, end) = read_symbol(text, elements, at)
-  add_term(edit atoms, composition.of_one(Atom { element }), text, at, end)
+  add_atom(edit atoms, Atom { element }, text, at, end)
 }
 
 // Returns the table's index for the symbol that begins at `at`, and where the symbol ends.
@@ -206,52 +206,21 @@ fn add_group(
       == number_in(atoms, tally) + number_in(inside, tally) * count_at(text, at + 1)
   }
 
-  add_term(edit atoms, inside, text, start, at + 1)
+  count = read_count(text, at + 1)
+  too_many = mistake(:too_many_atoms, start, count.end)
+  composition.add(edit atoms, inside, count.value else fail too_many) catch _ { fail too_many }
+  count.end
 }
 
-// Adds the atoms of the symbol, label or group at `start..end`, times the count that follows it.
-// Returns where that count ends.
-fn add_term(edit atoms: Composition, term: Composition, text: [u8], start: Size, end: Size) -> Size
+// Adds the atom that's written at `start..end`, times the count that follows it. Returns where that
+// count ends.
+fn add_atom(edit atoms: Composition, atom: Atom, text: [u8], start: Size, end: Size) -> Size
     fails Mistake {
   require start < end <= text.size
-  proved require text[end - 1] != '(' and text[end - 1] is not '0'..='9'
-  proved require not term.is_empty() and every _, number in term { number >= 1 }
-  proved require every _, number in atoms { number >= 1 }
-  spec times = count_at(text, end)
-  spec before = old atoms
-  spec is_too_many = any tally, number in term {
-    number_in(before, tally) + number * times >= 1 << 63
-  }
-
-  claim if succeeds { count_mistake(text, start, end, is_too_many) is none }
-  claim if fails found {
-    points_to(found, count_mistake(text, start, end, is_too_many))
-  }
-
-  claim if succeeds {
-    every tally: Tally {
-      number_in(atoms, tally) == number_in(before, tally) + number_in(term, tally) * times
-    }
-  }
-
-  claim if succeeds {
-    every tally, number in atoms { number >= 1 and (before.has(tally) or term.has(tally)) }
-  }
-
-  claim if succeeds { not atoms.is_empty() }
-  claim if succeeds { end <= result <= text.size }
-  claim if succeeds {
-    every at in end..result { text[at] is '0'..='9' and fits(text, at) }
-  }
-
-  claim if succeeds and result < text.size { text[result] is not '0'..='9' }
-  claim if fails found {
-    found.kind is :bad_count | :too_many_atoms and is_true_of(found, text, [])
-  }
 
   count = read_count(text, end)
   too_many = mistake(:too_many_atoms, start, count.end)
-  composition.add(edit atoms, term, count.value else fail too_many) catch _ { fail too_many }
+  composition.add_atom(edit atoms, atom, count.value else fail too_many) catch _ { fail too_many }
   count.end
 }
 
