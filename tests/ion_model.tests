@@ -1,0 +1,200 @@
+// Compares `predict_ion` with doing the same job by hand.
+
+import random
+import ../isotopes { Settings, predict, predict_ion }
+import ../src/formula { Mistake }
+import ./helpers { natural }
+
+// Each kind of atom, in two spellings that mean the same.
+const kinds: [(Str, Str); 7] = [
+  ("H", "(H)"),
+  ("[2H]", "[2H:100.0%]"),
+  ("C", "(C1)"),
+  ("[13C]", "[13C:100%]"),
+  ("[13C:99%]", "[13C:99.0%]"),
+  ("[13C:9.9%]", "[13C:09.90%]"),
+  ("Cl", "((Cl))"),
+]
+
+// Some text, and how many atoms of each kind it has.
+data Drawn { text: Text, atoms: List<Int> }
+
+fn written(count: Int) -> Text {
+  if count == 1 { "" } else { "{count}" }
+}
+
+fn draw_formula(edit rng: random.Rng, most: Int) -> Drawn {
+  var drawn = Drawn { text: "", atoms: List.filled(kinds.size, 0) }
+  for _ in 0..=rng.below(most) {
+    (kind, count) = (rng.below(kinds.size), 1 + rng.below(most))
+    drawn.text.add(if rng.below(2) == 0 { kinds[kind].0 } else { kinds[kind].1 })
+    drawn.text.add(written(count))
+    drawn.atoms[kind] += count
+  }
+
+  drawn
+}
+
+test "an ion has exactly the peaks of its atoms written out, or lacks a loss" (seed: u64) {
+  var rng = random.new(seed)
+  molecule = draw_formula(edit rng, 8)
+  copies = 1 + rng.below(3)
+  var ion = "[{written(copies)}M", atoms = molecule.atoms.map(count => count * copies)
+  var losses = List<(Mistake, List<Int>)>()
+  for _ in 0..rng.below(5) {
+    (term, times) = if rng.below(5) == 0 {
+      (molecule, copies)
+    } else {
+      (draw_formula(edit rng, 2), 1 + rng.below(2))
+    }
+
+    text = written(times) + term.text
+    if rng.below(2) == 0 {
+      for kind, count in term.atoms { atoms[kind] += count * times }
+      ion.add("+{text}")
+    } else {
+      if_missing = Mistake { kind: :missing_atoms, start: ion.size, size: 1 + text.size }
+      losses.push((if_missing, term.atoms.map(count => count * times)))
+      ion.add("-{text}")
+    }
+  }
+
+  charge = [1, -1, 2, -12][rng.below(4)]
+  ion.add("]{written(charge.abs())}{if charge > 0 { "+" } else { "-" }}")
+  settings = Settings { charge: 0, resolution: (10.0).pow(5.0 * rng.float()), cutoff: 1e-4 }
+
+  for (if_missing, lost) in losses {
+    for kind, count in lost { atoms[kind] -= count }
+    if atoms.any(count => count < 0) {
+      expect predict_ion(molecule.text, ion, natural, settings) fails :bad_ion(found)
+        and found == if_missing
+      return
+    }
+  }
+
+  var by_hand = ""
+  for kind, count in reverse atoms {
+    if count > 0 { by_hand.add("{kinds[kind].0}{count}") }
+  }
+
+  if by_hand.is_empty() {
+    expect predict_ion(molecule.text, ion, natural, settings) fails :bad_ion(Mistake {
+      kind: :no_atoms_left,
+      ..,
+    })
+
+    return
+  }
+
+  expect predict_ion(molecule.text, ion, natural, settings)
+    == predict(by_hand, natural, Settings { ..settings, charge })
+}
+
+// The grammar of an ion with no groups, as what has just been read and what may come next.
+type Seen =
+  | nothing
+  | bracket
+  | copies
+  | m
+  | sign
+  | times
+  | symbol
+  | label
+  | count
+  | closed
+  | charge
+  | all
+  | label_bracket
+  | mass_number
+  | label_symbol
+  | colon
+  | whole
+  | point
+  | decimals
+  | percent
+
+table after(seen: Seen, byte: u8) -> Seen? {
+  :nothing                          | '['                    => :bracket
+  :bracket                          | '1'..='9'              => :copies
+  :copies                           | '0'..='9'              => :copies
+  :bracket or :copies               | 'M'                    => :m
+  :m or :symbol or :label or :count | '+' or '-'             => :sign
+  :m or :symbol or :label or :count | ']'                    => :closed
+  :sign                             | '1'..='9'              => :times
+  :times                            | '0'..='9'              => :times
+  :sign or :times or :symbol or :label or :count | 'A'..='Z' => :symbol
+  :sign or :times or :symbol or :label or :count | '['       => :label_bracket
+  :symbol                           | 'a'..='z'              => :symbol
+  :symbol or :label                 | '1'..='9'              => :count
+  :count                            | '0'..='9'              => :count
+  :closed                           | '1'..='9'              => :charge
+  :charge                           | '0'..='9'              => :charge
+  :closed or :charge                | '+' or '-'             => :all
+  :label_bracket or :mass_number    | '0'..='9'              => :mass_number
+  :mass_number                      | 'A'..='Z'              => :label_symbol
+  :label_symbol                     | 'a'..='z'              => :label_symbol
+  :label_symbol                     | ':'                    => :colon
+  :colon or :whole                  | '0'..='9'              => :whole
+  :whole                            | '.'                    => :point
+  :point or :decimals               | '0'..='9'              => :decimals
+  :whole or :decimals               | '%'                    => :percent
+  :label_symbol or :percent         | ']'                    => :label
+  _                                 | _                      => none
+}
+
+// Returns where an ion is first misspelled, if it is.
+fn first_misspelling(ion: [u8]) -> Int? {
+  var seen = Seen.nothing
+  for at in 0..=ion.size {
+    if seen is :all and at == ion.size { return none }
+    next = if ion.get(at) is some(byte) { after(seen, byte) } else { none }
+    seen = next else return if seen is :label_bracket { at - 1 } else { at }
+  }
+
+  panic("the end has no byte to read")
+}
+
+// Adds, removes or replaces a byte or two of a correct ion.
+fn draw_typo(edit rng: random.Rng) -> List<u8> {
+  correct = ["[M]+", "[M+H]+", "[12M-10Cl2+HCl]20-", "[M+2[2H]10-[13C:99.5%]H+[37Cl:9%]]2+"]
+  keys = "[]+-0129MHCl:.% x"
+  var ion = copy correct[rng.below(correct.size)].bytes
+  for _ in 0..=rng.below(2) {
+    at = rng.below(ion.size + 1)
+    if at < ion.size and rng.below(2) == 0 { _ = ion.remove(at) }
+    if rng.below(3) > 0 { ion.insert(at, keys[rng.below(keys.size)]) }
+  }
+
+  ion
+}
+
+test "a mistyped ion is blamed at the first character that can't belong" (seed: u64) {
+  var rng = random.new(seed)
+
+  // An ion that's accepted goes no further than these settings.
+  refused = Settings { charge: 0, resolution: 0.0, cutoff: 0.0 }
+  for _ in 0..100 {
+    ion = draw_typo(edit rng)
+    misspelling = first_misspelling(ion)
+    _ = predict_ion("C9[13C:99.5%]Cl9", ion, natural, refused) catch problem {
+      :bad_ion(found) = problem else {
+        expect problem == :bad_setting(:resolution) and misspelling is none
+        continue
+      }
+
+      match found.kind {
+        :unexpected_character | :bad_count => expect misspelling == found.start and found.size > 0
+        :unexpected_end =>
+          expect misspelling == ion.size and found.start == ion.size and found.size == 0
+        :missing_atoms => expect misspelling is none
+        :unknown_element | :unknown_isotope | :bad_percentage =>
+          expect found.start + found.size <= (misspelling else ion.size)
+        else => panic("{found.kind.name} can't be what's wrong")
+      }
+
+      continue
+    }
+
+    panic("the resolution is out of range")
+  }
+}
