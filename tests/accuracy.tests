@@ -89,6 +89,46 @@ test "small molecules match a list of every choice of isotopes" (
   }
 }
 
+// Which of four isotopes a label names, and its figure in tenths of a percent.
+type Tenths = Int where 1 <= it <= 1000
+type Labeled = List<(Small, Tenths)?> where 1 <= it.size <= 6
+
+test "labeled molecules match a list of every choice of isotopes" (atoms: Labeled, rarity: Small) {
+  rare = 0.1 * (0.001).powi(rarity)
+  isotopes = [
+    Isotope { mass: 102.002, abundance: 0.3 },
+    Isotope { mass: 100.0, abundance: 0.7 - rare },
+    Isotope { mass: 103.999, abundance: 0.0 },
+    Isotope { mass: 100.997, abundance: rare },
+  ]
+
+  var formula = "", lines: List<TruePeak> = [TruePeak { mass: 0.0, probability: 1.0 }]
+  for atom in atoms {
+    var chances = isotopes.map(isotope => isotope.abundance)
+    if atom is some((named, tenths)) {
+      formula.add("[{[102, 100, 104, 101][named]}X:{tenths / 10}.{tenths % 10}%]")
+      rest = F64(1000 - tenths) / 1000.0 / (1.0 - chances[named])
+      for edit chance in chances { chance *= rest }
+      chances[named] = F64(tenths) / 1000.0
+    } else {
+      formula.add("X")
+    }
+
+    lines = lines.flat_map(line => List.filled_by(4, i => TruePeak {
+      mass: line.mass + isotopes[i].mass,
+      probability: line.probability * chances[i],
+    }))
+  }
+
+  for (resolution, unit) in [(1e7, 0.001), (2000.0, 1.0), (10.0, 1e6)] {
+    for cutoff in [0.0, 1e-9, 1e-3, 0.3] {
+      settings = Settings { charge: 0, resolution, cutoff }
+      cluster = predict(formula, [Element { symbol: "X", isotopes }], settings)
+      expect_peaks(cluster, grouped(lines, unit), cutoff)
+    }
+  }
+}
+
 // Returns the lines of an element with two isotopes, out to 12 standard deviations and 30 atoms
 // more.
 fn binomial(count: Int, isotopes: [Isotope; 2]) -> List<TruePeak> {
@@ -128,6 +168,25 @@ test "a very large molecule keeps peaks whose every line is under the cutoff" {
   for resolution in [100.0, 1e4, 3e5, 9e5] {
     settings = Settings { charge: 0, resolution, cutoff: 1e-4 }
     expect_peaks(predict("(X5Y3)10000Y", elements, settings), grouped(lines, 1e9), 1e-4)
+  }
+}
+
+// The table's X has one mass and no spread, so pruning has to go by the labels' own abundances.
+test "a very large labeled molecule keeps its peaks" {
+  xs = [Isotope { mass: 12.0, abundance: 1.0 }, Isotope { mass: 13.0001, abundance: 0.0 }]
+  enriched = [Isotope { ..xs[1], abundance: 0.985 }, Isotope { ..xs[0], abundance: 0.015 }]
+  half = xs.map(isotope => Isotope { ..isotope, abundance: 0.5 })
+  halves = binomial(1001, [half[0], half[1]])
+  lines = binomial(50_000, enriched).flat_map(a => halves.map(b => TruePeak {
+    mass: a.mass + b.mass + 120.0,
+    probability: a.probability * b.probability,
+  }))
+
+  truth = grouped(lines, 1.0001)
+  for cutoff in [1.0, 0.1, 1e-4, 1e-12] {
+    settings = Settings { charge: 0, resolution: 3e6, cutoff }
+    formula = "[13X:98.5%]50000[13X:50%]1001X10"
+    expect_peaks(predict(formula, [Element { symbol: "X", isotopes: xs }], settings), truth, cutoff)
   }
 }
 
@@ -184,6 +243,25 @@ test "numbers at the ends of their ranges give a whole answer" {
             1e-12,
           )
         }
+      }
+    }
+  }
+}
+
+test "figures at the ends of their range give a whole answer" {
+  (zeros, nines) = ("0".repeat(400), "9".repeat(400))
+  figure = each("0.{zeros}1", "0.{zeros[..300]}1", "99.{nines[..300]}", "99.{nines}")
+  isotopes = [
+    Isotope { mass: 1.0, abundance: 1.0 },
+    Isotope { mass: 2.0, abundance: each(0.0001, 5e-324) },
+  ]
+  for formula in ["[1X:{figure}%]", "[2X:{figure}%]3", "[1X:{figure}%]9223372036854775807"] {
+    for resolution in [1.0, 1e12] {
+      for cutoff in [0.0, 1.0] {
+        settings = Settings { charge: 0, resolution, cutoff }
+        cluster = predict(formula, [Element { symbol: "X", isotopes }], settings)
+        expect cluster.peaks.all(peak => peak.mz > 0.0 and peak.mz.is_finite())
+        expect (cluster.peaks.sum(peak => peak.probability) + cluster.discarded).is_near(1.0, 1e-12)
       }
     }
   }

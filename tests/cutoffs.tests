@@ -42,6 +42,15 @@ test "any small molecule has the same peaks at every cutoff that they reach" (se
   expect_same_peaks(formula_of(counts), resolution, [0.0, 1e-8, 1e-4, 0.01, 0.5, 1.0])
 }
 
+test "any small labeled molecule has the same peaks at every cutoff that they reach" (seed: u64) {
+  var rng = random.new(seed)
+  counts = draw_counts(edit rng, 500.0)
+  label = ["2H", "13C", "15N", "18O", "34S", "37Cl"][rng.below(6)]
+  figure = ["5", "50", "98", "99.9"][rng.below(4)]
+  formula = "{formula_of(counts)}[{label}:{figure}%]{1 + rng.below(6)}"
+  expect_same_peaks(formula, draw_resolution(edit rng, counts), [0.0, 1e-8, 1e-4, 0.01, 0.5, 1.0])
+}
+
 // Round numbers give exact ties, and here the peak of 49% at 397.25 was lost at 1e-4.
 test "the cutoff doesn't settle a tie" {
   a = [Isotope { mass: 13.0, abundance: 0.2 }, Isotope { mass: 15.0, abundance: 0.8 }]
