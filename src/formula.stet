@@ -4,11 +4,11 @@
 //     term    = (symbol | label | "(", formula, ")"), [ count ]
 //     label   = "[", digits, symbol, [ ":", digits, [ ".", digits ], "%" ], "]"
 
-part formula_rules
+part formula_rules, formula_lemmas
 
-import ./composition { Atom, Composition, Tally, number_in }
+import ./composition { Atom, Composition, Tally, are_positive, has_some, number_in }
 import ./elements { Element }
-import ./labels { Spelling }
+import ./labels { Spelling, Written }
 
 pub table MistakeKind  | message: Str {
   empty_formula        | "the formula is empty"
@@ -44,7 +44,7 @@ const digits = ascii_set_where(c => c is '0'..='9')
 pub fn parse(text: [u8], elements: [Element]) -> Composition fails Mistake {
   // It gives the exact counts if there's no mistake, and otherwise the first mistake's exact bytes.
   claim if succeeds {
-    is_count_of(result, text, elements, text.size) and not result.is_empty()
+    is_count_of(result, text, elements, text.size) and has_some(result)
   }
 
   claim if succeeds { first_mistake(text, elements, 0) is none }
@@ -61,6 +61,8 @@ pub fn parse(text: [u8], elements: [Element]) -> Composition fails Mistake {
   var groups = List<OpenGroup>(), atoms = Composition(), at = 0
   while at < text.size {
     invariant 0 <= at <= text.size and groups.size == depth(text, at)
+    invariant place(text, at) is :outside
+    invariant if at > 0 and text[at - 1] != '(' { has_some(atoms) }
     invariant every i in 0..at { is_sound_at(text, i) }
     invariant every group in groups { group.start < at and text[group.start] == '(' }
 
@@ -82,7 +84,8 @@ pub fn parse(text: [u8], elements: [Element]) -> Composition fails Mistake {
       }
       '[' if text.get(at + 1) is some('0'..='9') => {
         (atom, end) = read_label(text, elements, at)
-        at = add_atom(edit atoms, atom, text, at, end)
+        at = add_label(edit atoms, atom, text, elements, at, end)
+        proof tail_changes_nothing(text, elements, end, at)
       }
       '(' => {
         groups.push(OpenGroup { start: at, before: replace(edit atoms, Composition()) })
@@ -108,9 +111,10 @@ fn add_symbol(edit atoms: Composition, text: [u8], elements: [Element], at: Size
     fails Mistake {
   require at < text.size
   proved require text[at] is 'A'..='Z' and is_count_of(atoms, text, elements, at)
+  proved require place(text, at) is :outside
   claim if succeeds { is_term_end(text, at, result) }
   claim if succeeds {
-    is_count_of(atoms, text, elements, at + 1) and not atoms.is_empty()
+    is_count_of(atoms, text, elements, at + 1) and has_some(atoms)
   }
 
   claim if succeeds { mistake_at(text, elements, at) is none }
@@ -118,7 +122,40 @@ fn add_symbol(edit atoms: Composition, text: [u8], elements: [Element], at: Size
   claim if fails found { is_true_of(found, text, elements) }
 
   (element, end) = read_symbol(text, elements, at)
+  prove every tally: Tally {
+    atoms_of(tally, text, elements, at + 1)
+      == number_in(atoms, tally)
+        + if composition.counts(tally, Atom { element }) { count_at(text, end) } else { 0 }
+  }
+
   add_atom(edit atoms, Atom { element }, text, at, end)
+}
+
+// Adds the atoms of the label at `start..end`, and returns where its count ends.
+fn add_label(
+  edit atoms: Composition,
+  atom: Atom,
+  text: [u8],
+  elements: [Element],
+  start: Size,
+  end: Size,
+) -> Size fails Mistake {
+  require start < end <= text.size
+  proved require is_label(atom, text, elements, start, end)
+    and is_count_of(atoms, text, elements, start)
+  claim if succeeds { is_term_end(text, end - 1, result) }
+  claim if succeeds { is_count_of(atoms, text, elements, end) and has_some(atoms) }
+  claim if succeeds { mistake_at(text, elements, end - 1) is none }
+  claim if fails found { points_to(found, mistake_at(text, elements, end - 1)) }
+  claim if fails found { is_true_of(found, text, elements) }
+
+  prove every tally: Tally {
+    atoms_of(tally, text, elements, end)
+      == number_in(atoms, tally)
+        + if composition.counts(tally, atom) { count_at(text, end) } else { 0 }
+  }
+
+  add_atom(edit atoms, atom, text, start, end)
 }
 
 // Returns the table's index for the symbol that begins at `at`, and where the symbol ends.
@@ -134,26 +171,27 @@ fn read_symbol(text: [u8], elements: [Element], at: Size) -> (Size, Size) fails 
 // Returns the atom of the label that opens at `start`, and where the label ends.
 fn read_label(text: [u8], elements: [Element], start: Size) -> (Atom, Size) fails Mistake {
   require start < text.size
+  proved require opens_label(text, start)
+  claim if succeeds { is_label(result.0, text, elements, start, result.1) }
+  claim if fails found { points_to(found, first_mistake(text, elements, start)) }
+  claim if fails found { is_true_of(found, text, elements) }
 
   symbol_start = skip_digits(text, start + 1)
+  proof label_changes_nothing(text, elements, start, symbol_start)
   if text.get(symbol_start) is not some('A'..='Z') { fail unexpected(text, symbol_start) }
   (element, after_symbol) = read_symbol(text, elements, symbol_start)
+  proof run_keeps_place(text, symbol_start + 1, after_symbol)
+  prove stays_in_label(text, elements, start, after_symbol)
 
-  var spelling = Spelling { mass_number: text[start + 1..symbol_start], whole: "100", decimals: "" }
-  var at = after_symbol
-  if text.get(at) == ':' {
-    at = skip_digits(text, at + 1)
-    spelling.whole = text[after_symbol + 1..at]
-    if text.get(at) == '.' {
-      point = at
-      at = skip_digits(text, at + 1)
-      spelling.decimals = text[point + 1..at]
-    }
-
-    at = skip_byte(text, at, '%')
+  (whole, decimals, end) = read_label_end(text, after_symbol) catch found {
+    proof label_changes_nothing(text, elements, start, found.start)
+    fail found
   }
 
-  end = skip_byte(text, at, ']')
+  proof label_changes_nothing(text, elements, start, end - 1)
+  spelling = Spelling { mass_number: text[start + 1..symbol_start], whole, decimals }
+  prove written_at(text, start) == Written { mass_number: spelling.mass_number, whole, decimals }
+  prove label_element(text, elements, start) == element
   label = labels.label_of(spelling, elements[element].isotopes) catch kind {
     fail mistake(kind, start, end)
   }
@@ -161,12 +199,50 @@ fn read_label(text: [u8], elements: [Element], start: Size) -> (Atom, Size) fail
   (Atom { element, label }, end)
 }
 
-// Returns the end of the digits that have to be at `at`.
+// Reads what follows a label's symbol. Returns the digits before and after its figure's point, and
+// where the label ends.
+fn read_label_end(text: [u8], from: Size) -> ([u8], [u8], Size) fails Mistake {
+  require from <= text.size
+  proved require place(text, from) is :symbol and text.get(from) is not some('a'..='z')
+  claim if succeeds {
+    (whole, decimals, end) = result
+    is_figure_part(text, from, end - 1)
+      and end <= text.size
+      and text[end - 1] == ']'
+      and place(text, end) is :outside
+      and labels.are_digits(whole)
+      and (whole, decimals) == figure_at(text, from)
+  }
+
+  claim if fails found {
+    is_figure_part(text, from, found.start)
+      and points_to(found, unexpected_at(text, found.start))
+      and (found.start == text.size or place(text, found.start + 1) is :lost)
+  }
+
+  if text.get(from) != ':' { return ("100", "", skip_byte(text, from, ']')) }
+
+  point = skip_digits(text, from + 1)
+  has_point = text.get(point) == '.'
+  percent = if has_point { skip_digits(text, point + 1) } else { point }
+  end = skip_byte(text, skip_byte(text, percent, '%'), ']')
+  (text[from + 1..point], if has_point { text[point + 1..percent] } else { "" }, end)
+}
+
+// Returns the end of the digits that a label has to have at `at`.
 fn skip_digits(text: [u8], at: Size) -> Size fails Mistake {
   require at <= text.size
+  proved require place(text, at) is :bracket | :colon | :point
+  claim fails == (text.get(at) is not some('0'..='9'))
+  claim if fails found { points_to(found, unexpected_at(text, at)) }
+  claim if succeeds { at < result and result == text.skip(at, digits) }
+  claim if succeeds {
+    every i in at + 1..=result { place(text, i) == place_after(place(text, at), '0') }
+  }
 
   end = text.skip(at, digits)
   if end == at { fail unexpected(text, at) }
+  proof run_keeps_place(text, at + 1, end)
   end
 }
 
@@ -190,11 +266,12 @@ fn add_group(
 ) -> Size fails Mistake {
   require start < at < text.size
   proved require text[at] == ')' and text[at - 1] != '(' and depth(text, at) > 0
+  proved require place(text, at) is :outside
   proved require start == innermost_opener(text, at) and is_count_of(atoms, text, elements, start)
-  proved require is_count_of(inside, text, elements, at) and not inside.is_empty()
+  proved require is_count_of(inside, text, elements, at) and has_some(inside)
   claim if succeeds { is_term_end(text, at, result) }
   claim if succeeds {
-    is_count_of(atoms, text, elements, at + 1) and not atoms.is_empty()
+    is_count_of(atoms, text, elements, at + 1) and has_some(atoms)
   }
 
   claim if succeeds { mistake_at(text, elements, at) is none }
@@ -217,6 +294,27 @@ fn add_group(
 fn add_atom(edit atoms: Composition, atom: Atom, text: [u8], start: Size, end: Size) -> Size
     fails Mistake {
   require start < end <= text.size
+  proved require text[end - 1] != '(' and text[end - 1] is not '0'..='9' and are_positive(atoms)
+  spec times = count_at(text, end)
+  spec before = old atoms
+  spec is_too_many = max(number_in(before, :atom(atom)), number_in(before, :element(atom.element)))
+      + times
+    >= 1 << 63
+  claim if succeeds { count_mistake(text, start, end, is_too_many) is none }
+  claim if fails found {
+    points_to(found, count_mistake(text, start, end, is_too_many))
+  }
+
+  claim if succeeds {
+    result == text.skip(end, digits) and are_positive(atoms) and has_some(atoms)
+  }
+
+  claim if succeeds {
+    every tally: Tally {
+      number_in(atoms, tally)
+        == number_in(before, tally) + if composition.counts(tally, atom) { times } else { 0 }
+    }
+  }
 
   count = read_count(text, end)
   too_many = mistake(:too_many_atoms, start, count.end)
@@ -230,6 +328,11 @@ pub data WrittenCount { value: Int?, end: Size }
 // Reads the count at `at`, which is 1 if none is written.
 pub fn read_count(text: [u8], at: Size) -> WrittenCount fails Mistake {
   require at <= text.size
+  claim fails == (text.get(at) == '0')
+  claim if fails found { points_to(found, spot(:bad_count, at, count_end(text, at))) }
+  claim if succeeds {
+    result.end == count_end(text, at) and is_value_at(result.value, text, at)
+  }
 
   end = text.skip(at, digits)
   if end == at { return WrittenCount { value: 1, end } }
@@ -243,6 +346,7 @@ pub fn read_count(text: [u8], at: Size) -> WrittenCount fails Mistake {
 // Blames the character at `at`, or the end of the text if that's where `at` is.
 pub fn unexpected(text: [u8], at: Size) -> Mistake {
   require at <= text.size
+  claim points_to(result, unexpected_at(text, at)) and result.start + result.size <= text.size
 
   if at == text.size { return mistake(:unexpected_end, at, at) }
   size = if text.decode_char(at) is some((_, char_size)) { char_size } else { 1 }

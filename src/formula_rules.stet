@@ -2,13 +2,54 @@
 
 part of formula
 
-// The grammar again, as what each byte may follow.
+// Where a reader is in a label, by what it has just read. It's lost once the label is misspelled.
+type Place =
+  | outside
+  | bracket
+  | mass_number
+  | symbol
+  | colon
+  | whole
+  | point
+  | decimals
+  | percent
+  | lost
+
+table place_after(before: Place, byte: u8) -> Place {
+  :outside                 | '['       => :bracket
+  :outside                 | _         => :outside
+  :bracket or :mass_number | '0'..='9' => :mass_number
+  :mass_number             | 'A'..='Z' => :symbol
+  :symbol                  | 'a'..='z' => :symbol
+  :symbol                  | ':'       => :colon
+  :colon or :whole         | '0'..='9' => :whole
+  :whole                   | '.'       => :point
+  :point or :decimals      | '0'..='9' => :decimals
+  :whole or :decimals      | '%'       => :percent
+  :symbol or :percent      | ']'       => :outside
+  _                        | _         => :lost
+}
+
+spec fn place(text: [u8], size: Int) -> Place {
+  require 0 <= size <= text.size
+
+  if size == 0 { :outside } else { place_after(place(text, size - 1), text[size - 1]) }
+}
+
 spec fn fits(text: [u8], at: Int) -> Bool {
+  require 0 <= at < text.size
+
+  if place(text, at) is :outside { follows(text, at) } else { place(text, at + 1) is not :lost }
+}
+
+// The grammar again, as what each byte outside a label may follow.
+spec fn follows(text: [u8], at: Int) -> Bool {
   require 0 <= at < text.size
 
   before: u8 = if at == 0 { '(' } else { text[at - 1] }
   match text[at] {
     'A'..='Z' | '(' => true
+    '[' => at + 1 < text.size and text[at + 1] is '0'..='9'
     'a'..='z' => before is 'A'..='Z' | 'a'..='z'
     '0' => before is '0'..='9'
     '1'..='9' | ')' => before != '('
@@ -33,6 +74,7 @@ spec fn is_sound_at(text: [u8], at: Int) -> Bool {
 pub spec fn is_well_formed(text: [u8]) -> Bool {
   text.size > 0
     and depth(text, text.size) == 0
+    and place(text, text.size) is :outside
     and every at in 0..text.size { is_sound_at(text, at) }
 }
 
@@ -40,6 +82,10 @@ pub spec fn is_well_formed(text: [u8]) -> Bool {
 pub spec fn is_true_of(mistake: Mistake, text: [u8], elements: [Element]) -> Bool {
   (start, end) = (mistake.start, mistake.start + mistake.size)
   if mistake.kind is :empty_formula { return text.size == 0 and start == 0 and end == 0 }
+  if mistake.kind is :unexpected_end {
+    return start == text.size and end == start and place(text, start) is not :outside
+  }
+
   if not 0 <= start < end <= text.size { return false }
 
   match mistake.kind {
@@ -52,8 +98,10 @@ pub spec fn is_true_of(mistake: Mistake, text: [u8], elements: [Element]) -> Boo
     :empty_group => end == start + 2 and text[start] == '(' and text[start + 1] == ')'
     :unopened_group => text[start] == ')' and depth(text, start) == 0
     :unclosed_group => text[start] == '(' and depth(text, text.size) > 0
-    :unknown_isotope | :ambiguous_isotope | :bad_percentage | :no_other_isotope =>
-      text[start] == '[' and text[end - 1] == ']'
+    :unknown_isotope | :ambiguous_isotope | :bad_percentage | :no_other_isotope => text[start]
+        == '['
+      and text[end - 1] == ']'
+      and misfit_at(text, elements, start) == mistake.kind
     :empty_formula | :unexpected_end | :too_many_atoms => true
     :charge_too_large | :missing_atoms | :no_atoms_left => false
   }
@@ -88,25 +136,103 @@ spec fn element_at(text: [u8], elements: [Element], at: Int) -> Int? {
   elements.find_where(element => element.symbol == text[at..symbol_end(text, at)])
 }
 
+// Where the label that's open after `size` bytes begins.
+spec fn label_start(text: [u8], size: Int) -> Int {
+  require 0 <= size <= text.size
+  claim 0 <= result <= max(size - 1, 0)
+
+  if size == 0 { 0 } else if text[size - 1] == '[' { size - 1 } else { label_start(text, size - 1) }
+}
+
+// The table's index for the element of the label that opens at `start`.
+spec fn label_element(text: [u8], elements: [Element], start: Int) -> Int? {
+  require 0 <= start < text.size
+
+  at = text.skip(start + 1, digits)
+  if at < text.size { element_at(text, elements, at) } else { none }
+}
+
+// The digits at `at`, if `mark` comes just before them.
+spec fn digits_after(text: [u8], at: Int, mark: u8) -> [u8]? {
+  if 0 <= at < text.size and text[at] == mark {
+    text[at + 1..text.skip(at + 1, digits)]
+  } else {
+    none
+  }
+}
+
+// The digits before and after the point, in the figure that may follow a label's symbol at `at`.
+spec fn figure_at(text: [u8], at: Int) -> ([u8], [u8]) {
+  whole = digits_after(text, at, ':') else return ("100", "")
+  (whole, digits_after(text, at + 1 + whole.size, '.') else "")
+}
+
+spec fn written_at(text: [u8], start: Int) -> Written {
+  require 0 <= start < text.size
+
+  symbol_start = text.skip(start + 1, digits)
+  (whole, decimals) = figure_at(
+    text,
+    if symbol_start < text.size { symbol_end(text, symbol_start) } else { symbol_start },
+  )
+  Written { mass_number: text[start + 1..symbol_start], whole, decimals }
+}
+
+spec fn misfit_at(text: [u8], elements: [Element], start: Int) -> MistakeKind? {
+  require 0 <= start < text.size
+
+  element = try label_element(text, elements, start)
+  labels.misfit_of(written_at(text, start), elements[element].isotopes)
+}
+
+// Whether this is the atom of the label that opens at `start`.
+spec fn is_label_at(atom: Atom, text: [u8], elements: [Element], start: Int) -> Bool {
+  require 0 <= start < text.size
+
+  label_element(text, elements, start) == atom.element
+    and atom.label is some(label)
+    and labels.is_meant_by(label, written_at(text, start), elements[atom.element].isotopes)
+}
+
 // The count that's written at `at`, however large, or 1 if there's none.
-spec fn count_at(text: [u8], at: Int) -> Int {
+pub spec fn count_at(text: [u8], at: Int) -> Int {
   require 0 <= at <= text.size
 
   end = text.skip(at, digits)
   if end == at { 1 } else { value_of_digits(text[at..end], 10) }
 }
 
+pub spec fn count_end(text: [u8], at: Int) -> Int {
+  require 0 <= at <= text.size
+
+  text.skip(at, digits)
+}
+
+// Whether this is the count at `at`, or none for one that's too large for an Int.
+pub spec fn is_value_at(value: Int?, text: [u8], at: Int) -> Bool {
+  require 0 <= at <= text.size
+
+  if value is some(count) {
+    count >= 1 and count == count_at(text, at)
+  } else {
+    count_at(text, at) >= 1 << 63
+  }
+}
+
 // How many atoms of a tally there are in the first `size` bytes, or if a group is open there, in
-// that group so far. A symbol or a `)` brings its count with it.
+// that group so far. A symbol, a `]` or a `)` brings its count with it.
 pub spec fn atoms_of(tally: Tally, text: [u8], elements: [Element], size: Int) -> Int {
   require 0 <= size <= text.size
+  claim if result != 0 and tally is :atom(atom) { composition.is_in_table(atom, elements) }
   decreases size
 
   if size == 0 { return 0 }
   at = size - 1
   so_far = atoms_of(tally, text, elements, at)
   match text[at] {
-    'A'..='Z' if counts_symbol(tally, text, elements, at) =>
+    ']' if counts_label(tally, text, elements, label_start(text, at)) =>
+      so_far + count_at(text, size)
+    'A'..='Z' if place(text, at) is :outside and counts_symbol(tally, text, elements, at) =>
       so_far + count_at(text, symbol_end(text, at))
     '(' => 0
     ')' => atoms_of(tally, text, elements, innermost_opener(text, at))
@@ -125,9 +251,18 @@ spec fn counts_symbol(tally: Tally, text: [u8], elements: [Element], at: Int) ->
   }
 }
 
+spec fn counts_label(tally: Tally, text: [u8], elements: [Element], start: Int) -> Bool {
+  require 0 <= start < text.size
+
+  match tally {
+    :element(element) => label_element(text, elements, start) == element
+    :atom(atom) => is_label_at(atom, text, elements, start)
+  }
+}
+
 // Whether `atoms` has those counts, and lists nothing that has none.
 pub spec fn is_count_of(atoms: Composition, text: [u8], elements: [Element], size: Int) -> Bool {
-  0 <= size <= text.size and (every _, number in atoms { number >= 1 }) and every tally: Tally {
+  0 <= size <= text.size and are_positive(atoms) and every tally: Tally {
     number_in(atoms, tally) == atoms_of(tally, text, elements, size)
   }
 }
@@ -146,6 +281,7 @@ pub spec fn first_mistake(text: [u8], elements: [Element], at: Int) -> Spot? {
   }
 
   if at == 0 { return spot(:empty_formula, 0, 0) }
+  if place(text, at) is not :outside { return spot(:unexpected_end, at, at) }
   open = innermost_opener(text, at)
   if depth(text, at) > 0 { spot(:unclosed_group, open, open + 1) } else { none }
 }
@@ -153,31 +289,41 @@ pub spec fn first_mistake(text: [u8], elements: [Element], at: Int) -> Spot? {
 spec fn mistake_at(text: [u8], elements: [Element], at: Int) -> Spot? {
   require 0 <= at < text.size
 
+  is_outside = place(text, at) is :outside
   match text[at] {
-    'A'..='Z' => {
+    'A'..='Z' if fits(text, at) => {
       end = symbol_end(text, at)
       if element_at(text, elements, at) is none { return spot(:unknown_element, at, end) }
+      if not is_outside { return none }
       count_mistake(text, at, end, has_too_many(text, elements, at + 1))
     }
-    ')' => {
+    ']' if fits(text, at) => {
+      start = label_start(text, at)
+      if misfit_at(text, elements, start) is some(kind) { return spot(kind, start, at + 1) }
+      count_mistake(text, start, at + 1, has_too_many(text, elements, at + 1))
+    }
+    ')' if is_outside => {
       if at == 0 or depth(text, at) == 0 { return spot(:unopened_group, at, at + 1) }
       if text[at - 1] == '(' { return spot(:empty_group, at - 1, at + 1) }
       count_mistake(text, innermost_opener(text, at), at + 1, has_too_many(text, elements, at + 1))
     }
-    else => {
-      size = if utf8_whole(text, at) { utf8_width(text[at]) } else { 1 }
-      if fits(text, at) { none } else { spot(:unexpected_character, at, at + size) }
-    }
+    else => if fits(text, at) { none } else { unexpected_at(text, at) }
   }
 }
 
-// What's wrong with the count of the symbol or group at `start..end`.
+pub spec fn unexpected_at(text: [u8], at: Int) -> Spot? {
+  require 0 <= at <= text.size
+
+  if at == text.size { return spot(:unexpected_end, at, at) }
+  spot(:unexpected_character, at, at + if utf8_whole(text, at) { utf8_width(text[at]) } else { 1 })
+}
+
+// What's wrong with the count of the symbol, label or group at `start..end`.
 spec fn count_mistake(text: [u8], start: Int, end: Int, is_too_many: Bool) -> Spot? {
   require 0 <= end <= text.size
 
-  count_end = text.skip(end, digits)
-  if end < text.size and text[end] == '0' { return spot(:bad_count, end, count_end) }
-  if is_too_many { spot(:too_many_atoms, start, count_end) } else { none }
+  if end < text.size and text[end] == '0' { return spot(:bad_count, end, count_end(text, end)) }
+  if is_too_many { spot(:too_many_atoms, start, count_end(text, end)) } else { none }
 }
 
 spec fn has_too_many(text: [u8], elements: [Element], size: Int) -> Bool {
@@ -188,39 +334,4 @@ spec fn has_too_many(text: [u8], elements: [Element], size: Int) -> Bool {
 
 pub spec fn points_to(mistake: Mistake, expected: Spot?) -> Bool {
   expected == spot(mistake.kind, mistake.start, mistake.start + mistake.size)
-}
-
-// The small letters and digits at the end of a term were all accounted for at its symbol or `)`.
-proof fn tail_changes_nothing(text: [u8], elements: [Element], start: Int, end: Int) {
-  require 0 <= start <= end <= text.size
-  require every at in start..end { text[at] is 'a'..='z' | '0'..='9' and fits(text, at) }
-  claim depth(text, end) == depth(text, start)
-  claim every level in 0..depth(text, start) {
-    opener(text, end, level) == opener(text, start, level)
-  }
-
-  claim every tally: Tally {
-    atoms_of(tally, text, elements, end) == atoms_of(tally, text, elements, start)
-  }
-
-  claim first_mistake(text, elements, end) == first_mistake(text, elements, start)
-  decreases end
-
-  if start < end { tail_changes_nothing(text, elements, start, end - 1) }
-}
-
-// Whether the term whose capital or `)` is at `at` goes on to `end`, and no further.
-spec fn is_term_end(text: [u8], at: Int, end: Int) -> Bool {
-  0 <= at < end <= text.size
-    and (every i in at + 1..end { text[i] is 'a'..='z' | '0'..='9' and fits(text, i) })
-    and (end == text.size or text[end] is not '0'..='9')
-    and (end == text.size or text[end] is not 'a'..='z' or not fits(text, end))
-}
-
-proof fn count_is_positive(count: [u8]) {
-  require count.size > 0 and count[0] is '1'..='9'
-  claim value_of_digits(count, 10) >= 1
-  decreases count.size
-
-  if count.size > 1 { count_is_positive(count[..count.size - 1]) }
 }

@@ -1,5 +1,7 @@
 // What an isotope label such as [13C:99.5%] means. formula.stet reads its spelling.
 
+part label_rules
+
 import ./elements { Isotope }
 import ./formula { MistakeKind }
 
@@ -15,6 +17,19 @@ pub data Label { isotope: Size, figure: Figure }
 
 // The table hasn't been checked yet, so its numbers may be anything.
 pub fn label_of(spelling: Spelling, isotopes: [Isotope]) -> Label fails MistakeKind {
+  proved require are_digits(spelling.whole)
+  spec written = Written {
+    mass_number: spelling.mass_number,
+    whole: spelling.whole,
+    decimals: spelling.decimals,
+  }
+
+  claim if succeeds {
+    misfit_of(written, isotopes) is none and is_meant_by(result, written, isotopes)
+  }
+
+  claim if fails kind { misfit_of(written, isotopes) == kind }
+
   mass_number = spelling.mass_number.to_float() else fail :unknown_isotope
   isotope = isotopes.find_where(each => each.mass.round() == mass_number) else fail :unknown_isotope
   if isotopes[isotope + 1..].any(each => each.mass.round() == mass_number) {
