@@ -142,3 +142,14 @@ pub spec fn is_in_table(atom: Atom, elements: [Element]) -> Bool {
       true
     }
 }
+
+pub spec fn are_in_table(atoms: Composition, elements: [Element]) -> Bool {
+  every atom: Atom {
+    if atoms.has(:atom(atom)) { is_in_table(atom, elements) }
+  }
+}
+
+// Whether a formula could have given these counts.
+pub spec fn is_molecule_of(atoms: Composition, elements: [Element]) -> Bool {
+  are_positive(atoms) and has_some(atoms) and are_in_table(atoms, elements)
+}

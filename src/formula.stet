@@ -44,7 +44,7 @@ const digits = ascii_set_where(c => c is '0'..='9')
 pub fn parse(text: [u8], elements: [Element]) -> Composition fails Mistake {
   // It gives the exact counts if there's no mistake, and otherwise the first mistake's exact bytes.
   claim if succeeds {
-    is_count_of(result, text, elements, text.size) and has_some(result)
+    is_count_of(result, text, elements, text.size) and composition.is_molecule_of(result, elements)
   }
 
   claim if succeeds { first_mistake(text, elements, 0) is none }
