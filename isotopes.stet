@@ -75,7 +75,8 @@ export fn predict(formula: [u8], elements: [Element], settings: Settings) -> Clu
 
   // A correct formula is never called a typing mistake.
   claim if parser.is_well_formed(formula) and fails :bad_formula(mistake) {
-    mistake.kind is :unknown_element | :too_many_atoms
+    mistake.kind is :unknown_element | :too_many_atoms | :unknown_isotope | :ambiguous_isotope
+      | :bad_percentage | :no_other_isotope
   }
 
   // A bad number in the table or the settings is refused, and a good one is never blamed.
@@ -112,6 +113,40 @@ export fn predict(formula: [u8], elements: [Element], settings: Settings) -> Clu
 // what `predict` gives for its atoms and its charge. Neither text needs a zero byte after it.
 export fn predict_ion(formula: [u8], ion: [u8], elements: [Element], settings: Settings) -> Cluster
     fails Problem {
+  // The formula's mistakes come first, and are the same as with no ion.
+  spec first_mistake = parser.first_mistake(formula, elements, 0)
+  claim (fails :bad_formula(_)) == (first_mistake is not none)
+  claim if fails :bad_formula(mistake) { parser.points_to(mistake, first_mistake) }
+
+  // Then come the ion's. If it has none, the rest goes by its atoms and its charge.
+  // - Where a misspelled ion is blamed, and that a right spelling never is, are only tested.
+  claim if parser.parse(formula, elements) returns molecule {
+    (fails :bad_ion(_)) == (ions.parse(ion, molecule, elements) fails _)
+  }
+
+  claim if parser.parse(formula, elements) returns molecule and fails :bad_ion(mistake) {
+    ions.is_true_of(mistake, ion, molecule, elements)
+  }
+
+  claim if parser.parse(formula, elements) returns molecule
+      and ions.parse(ion, molecule, elements) returns made {
+    ions.is_made_by(made, ion, molecule, elements)
+      and (if succeeds { is_prediction_of(result, made, elements, settings) })
+      and (if fails problem { is_real_for(problem, made, elements, settings) })
+  }
+
+  // No peak is under the cutoff by more than two parts in a million, or too close to the next.
+  claim if succeeds {
+    every peak in result.peaks { is_kept(peak.height, settings.cutoff) and peak.mz > 0.0 }
+  }
+
+  claim if succeeds {
+    are_separated(result.peaks, Instrument { resolution: settings.resolution })
+  }
+
+  claim never panics except [arithmetic_broke]
+  claim terminates
+
   molecule = parser.parse(formula, elements) catch mistake { fail :bad_formula(mistake) }
   made = ions.parse(ion, molecule, elements) catch mistake { fail :bad_ion(mistake) }
   parts = parts_of(made.atoms, elements)
@@ -132,6 +167,14 @@ fn ion_of(formula: [u8], elements: [Element], settings: Settings) -> Distributio
 
 // Checks the settings, and returns the lines of the ion that has these parts.
 fn lines_of(parts: [Part], settings: Settings) -> Distribution fails Problem {
+  proved require every part in parts { not part.isotopes.is_empty() }
+  claim if succeeds { are_in_range(settings) }
+  claim if succeeds {
+    every line in result.lines { line.mass > 0.0 }
+  }
+
+  claim if fails problem { is_fault_of(problem, settings) }
+
   if not 1.0 <= settings.resolution <= max_resolution { fail :bad_setting(:resolution) }
   if not 0.0 <= settings.cutoff <= 1.0 { fail :bad_setting(:cutoff) }
   if settings.work_limit < 0 { fail :bad_setting(:work_limit) }
@@ -194,20 +237,41 @@ fn cluster_of(ion: Distribution, settings: Settings) -> Cluster {
 
 // The parts are in the table's order, so every way to write a formula gives the very same answer.
 fn parts_of(atoms: Composition, elements: [Element]) -> List<Part> fails Problem {
-  // Each kind of atom has one part, with its own isotopes and all of its atoms.
+  proved require composition.are_in_table(atoms, elements)
+
+  // Each kind of atom that's there has one part, with its own isotopes and all of its atoms.
   claim if succeeds {
-    are_parts_of(result, composition.kinds_in(atoms), atoms, elements)
+    are_parts_of(result, present(composition.kinds_in(atoms), atoms), atoms, elements)
   }
 
+  claim if succeeds and composition.has_some(atoms) { not result.is_empty() }
   claim if succeeds {
     every part in result { not part.isotopes.is_empty() }
   }
 
+  claim if succeeds { are_elements_sound(atoms, elements) }
+  claim if fails problem {
+    problem is :bad_table(flaw) and is_flaw_of(flaw, atoms, elements)
+  }
+
+  kinds = composition.kinds_in(atoms)
   var parts = List<Part>()
-  for atom in composition.kinds_in(atoms) {
+  for at, atom in kinds {
+    invariant are_parts_of(parts, present(kinds[..at], atoms), atoms, elements)
+    invariant every part in parts { not part.isotopes.is_empty() }
+    invariant if parts.is_empty() {
+      every done in kinds[..at] { number_in(atoms, :atom(done)) <= 0 }
+    }
+
+    invariant every done in kinds[..at] { is_sound(elements, done.element) }
+
     isotopes = isotopes_of(atom, elements) catch flaw { fail :bad_table(flaw) }
     count = atoms[:atom(atom)]
     if count > 0 { parts.push(Part { isotopes, count }) }
+  }
+
+  prove every tally, number in atoms {
+    if tally is :atom(atom) { kinds.has(atom) and number_in(atoms, :atom(atom)) == number }
   }
 
   parts
@@ -215,6 +279,17 @@ fn parts_of(atoms: Composition, elements: [Element]) -> List<Part> fails Problem
 
 // A label's element is checked just as a bare symbol's is.
 fn isotopes_of(atom: Atom, elements: [Element]) -> List<Isotope> fails Flaw {
+  proved require composition.is_in_table(atom, elements)
+  claim succeeds == is_sound(elements, atom.element)
+  claim if fails flaw {
+    flaw.element == atom.element and has_flaw(elements, atom.element, flaw.kind)
+  }
+
+  claim if succeeds { not result.is_empty() }
+  claim if succeeds and atom.label is none {
+    identical(result, checked_isotopes(elements, atom.element))
+  }
+
   natural = checked_isotopes(elements, atom.element)
   label = atom.label else return natural
   labeled_isotopes(label, elements[atom.element].isotopes)

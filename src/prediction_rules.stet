@@ -6,7 +6,7 @@ spec fn is_acceptable(formula: [u8], elements: [Element], settings: Settings) ->
   parser.first_mistake(formula, elements, 0) is none
     and parser.is_well_formed(formula)
     and is_table_sound(formula, elements, elements.size)
-    and every setting: Setting { is_in_range(settings, setting) }
+    and are_in_range(settings)
 }
 
 spec fn is_real(problem: Problem, formula: [u8], elements: [Element], settings: Settings) -> Bool {
@@ -16,10 +16,67 @@ spec fn is_real(problem: Problem, formula: [u8], elements: [Element], settings: 
     :bad_ion(_) => false
     :bad_table(flaw) =>
       is_named(flaw.element, formula, elements) and has_flaw(elements, flaw.element, flaw.kind)
-    :bad_setting(setting) => is_table_sound(formula, elements, elements.size)
-      and if setting is :charge { settings.charge > 0 } else { not is_in_range(settings, setting) }
-    :too_much_work => settings.work_limit > 0 and is_acceptable(formula, elements, settings)
+    :bad_setting(_) | :too_much_work => parser.first_mistake(formula, elements, 0) is none
+      and parser.is_well_formed(formula)
+      and is_table_sound(formula, elements, elements.size)
+      and is_fault_of(problem, settings)
   }
+}
+
+spec fn is_fault_of(problem: Problem, settings: Settings) -> Bool {
+  match problem {
+    :bad_setting(:charge) => settings.charge > 0
+    :bad_setting(setting) => not is_in_range(settings, setting)
+    :too_much_work => settings.work_limit > 0 and are_in_range(settings)
+    :bad_formula(_) | :bad_ion(_) | :bad_table(_) => false
+  }
+}
+
+// Whether the table and the settings are acceptable for this ion, and these are its peaks.
+spec fn is_prediction_of(
+  cluster: Cluster,
+  ion: ions.Ion,
+  elements: [Element],
+  settings: Settings,
+) -> Bool {
+  charged = Settings { ..settings, charge: ion.charge }
+  are_elements_sound(ion.atoms, elements)
+    and allows_charge(settings, ion.charge)
+    and are_in_range(settings)
+    and composition.are_in_table(ion.atoms, elements)
+    and parts_of(ion.atoms, elements) returns parts
+    and lines_of(parts, charged) returns lines
+    and is_cluster_of(cluster, lines, settings)
+}
+
+spec fn is_real_for(
+  problem: Problem,
+  ion: ions.Ion,
+  elements: [Element],
+  settings: Settings,
+) -> Bool {
+  if problem is :bad_table(flaw) { return is_flaw_of(flaw, ion.atoms, elements) }
+  are_elements_sound(ion.atoms, elements)
+    and if allows_charge(settings, ion.charge) {
+      is_fault_of(problem, Settings { ..settings, charge: ion.charge })
+    } else {
+      problem is :bad_setting(:ion_charge)
+    }
+}
+
+spec fn allows_charge(settings: Settings, charge: Int) -> Bool {
+  settings.charge == 0 or settings.charge == charge
+}
+
+spec fn are_elements_sound(atoms: Composition, elements: [Element]) -> Bool {
+  every atom: Atom {
+    if atoms.has(:atom(atom)) { is_sound(elements, atom.element) }
+  }
+}
+
+spec fn is_flaw_of(flaw: Flaw, atoms: Composition, elements: [Element]) -> Bool {
+  has_flaw(elements, flaw.element, flaw.kind)
+    and any atom: Atom { atoms.has(:atom(atom)) and atom.element == flaw.element }
 }
 
 spec fn is_named(index: Int, formula: [u8], elements: [Element]) -> Bool {
@@ -35,6 +92,10 @@ spec fn is_table_sound(formula: [u8], elements: [Element], size: Int) -> Bool {
   }
 }
 
+spec fn are_in_range(settings: Settings) -> Bool {
+  every setting: Setting { is_in_range(settings, setting) }
+}
+
 spec fn is_in_range(settings: Settings, setting: Setting) -> Bool {
   match setting {
     :charge | :ion_charge => true
@@ -42,6 +103,10 @@ spec fn is_in_range(settings: Settings, setting: Setting) -> Bool {
     :cutoff => 0.0 <= settings.cutoff <= 1.0
     :work_limit => settings.work_limit >= 0
   }
+}
+
+spec fn present(kinds: [Atom], atoms: Composition) -> [Atom] {
+  kinds.filter(atom => number_in(atoms, :atom(atom)) > 0)
 }
 
 // Whether these are the parts of those kinds of atom, in the same order.
@@ -53,6 +118,7 @@ spec fn are_parts_of(
 ) -> Bool {
   parts.size == kinds.size and every i, atom in kinds {
     parts[i].count == number_in(atoms, :atom(atom))
+      and composition.is_in_table(atom, elements)
       and (isotopes_of(atom, elements) returns isotopes and identical(parts[i].isotopes, isotopes))
   }
 }
