@@ -106,11 +106,7 @@ pub fn kinds_in(atoms: Composition) -> List<Atom> {
     if atoms.has(:atom(atom)) { result.has(atom) }
   }
 
-  claim every i in 0..result.size {
-    every j in 0..i { result[i] != result[j] }
-  }
-
-  claim result.is_sorted_by(rank)
+  claim result.strictly_sorted(comes_before)
 
   atoms.keys().filter_map(tally => if tally is :atom(atom) { atom } else { none }).sorted_by(rank)
 }
@@ -153,3 +149,5 @@ pub spec fn are_in_table(atoms: Composition, elements: [Element]) -> Bool {
 pub spec fn is_molecule_of(atoms: Composition, elements: [Element]) -> Bool {
   are_positive(atoms) and has_some(atoms) and are_in_table(atoms, elements)
 }
+
+pub spec fn comes_before(a: Atom, b: Atom) -> Bool { rank(a) < rank(b) }
