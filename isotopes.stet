@@ -258,11 +258,6 @@ fn parts_of(atoms: Composition, elements: [Element]) -> List<Part> fails Problem
   var parts = List<Part>()
   for at, atom in kinds {
     invariant are_parts_of(parts, present(kinds[..at], atoms), atoms, elements)
-    invariant every part in parts { not part.isotopes.is_empty() }
-    invariant if parts.is_empty() {
-      every done in kinds[..at] { number_in(atoms, :atom(done)) <= 0 }
-    }
-
     invariant every done in kinds[..at] { is_sound(elements, done.element) }
 
     isotopes = isotopes_of(atom, elements) catch flaw { fail :bad_table(flaw) }

@@ -48,7 +48,6 @@ pub fn add(edit atoms: Composition, more: Composition, times: Int) fails TooMany
   claim if succeeds and has_some(more) { has_some(atoms) }
 
   for tally, number in more {
-    invariant are_positive(atoms)
     invariant every other: Tally {
       number_in(atoms, other)
         == number_in(before, other)
@@ -108,7 +107,21 @@ pub fn kinds_in(atoms: Composition) -> List<Atom> {
 
   claim result.strictly_sorted(comes_before)
 
-  atoms.keys().filter_map(tally => if tally is :atom(atom) { atom } else { none }).sorted_by(rank)
+  var kinds = atoms.keys().filter_map(tally => if tally is :atom(atom) { atom } else { none })
+
+  // No kind is listed twice, so the sort has no ties.
+  prove every j in 0..kinds.size {
+    every i in 0..j { kinds[i] != kinds[j] }
+  }
+
+  kinds.sort_by(rank)
+
+  // This step only keeps the proof quick.
+  prove every j in 0..kinds.size {
+    every i in 0..j { kinds[i] != kinds[j] }
+  }
+
+  kinds
 }
 
 fn rank(atom: Atom) -> (Int, Int, Int, List<u8>) {

@@ -122,12 +122,6 @@ fn add_symbol(edit atoms: Composition, text: [u8], elements: [Element], at: Size
   claim if fails found { is_true_of(found, text, elements) }
 
   (element, end) = read_symbol(text, elements, at)
-  prove every tally: Tally {
-    atoms_of(tally, text, elements, at + 1)
-      == number_in(atoms, tally)
-        + if composition.counts(tally, Atom { element }) { count_at(text, end) } else { 0 }
-  }
-
   add_atom(edit atoms, Atom { element }, text, at, end)
 }
 
@@ -181,7 +175,6 @@ fn read_label(text: [u8], elements: [Element], start: Size) -> (Atom, Size) fail
   if text.get(symbol_start) is not some('A'..='Z') { fail unexpected(text, symbol_start) }
   (element, after_symbol) = read_symbol(text, elements, symbol_start)
   proof run_keeps_place(text, symbol_start + 1, after_symbol)
-  prove stays_in_label(text, elements, start, after_symbol)
 
   (whole, decimals, end) = read_label_end(text, after_symbol) catch found {
     proof label_changes_nothing(text, elements, start, found.start)
@@ -242,7 +235,6 @@ fn skip_digits(text: [u8], at: Size) -> Size fails Mistake {
 
   end = text.skip(at, digits)
   if end == at { fail unexpected(text, at) }
-  proof run_keeps_place(text, at + 1, end)
   end
 }
 
@@ -277,11 +269,6 @@ fn add_group(
   claim if succeeds { mistake_at(text, elements, at) is none }
   claim if fails found { points_to(found, mistake_at(text, elements, at)) }
   claim if fails found { is_true_of(found, text, elements) }
-
-  prove every tally: Tally {
-    atoms_of(tally, text, elements, at + 1)
-      == number_in(atoms, tally) + number_in(inside, tally) * count_at(text, at + 1)
-  }
 
   count = read_count(text, at + 1)
   too_many = mistake(:too_many_atoms, start, count.end)

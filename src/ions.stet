@@ -62,11 +62,6 @@ fn add_gains(terms: [Term]) -> Composition fails Mistake {
 
   var atoms = Composition()
   for at, term in terms {
-    invariant are_positive(atoms)
-    invariant every tally, _ in atoms {
-      any each in terms { each.atoms.has(tally) }
-    }
-
     invariant every tally: Tally { number_in(atoms, tally) == gained(terms[..at], tally) }
 
     prove every tally: Tally {
@@ -127,10 +122,6 @@ fn read_recipe(text: [u8], molecule: Composition, elements: [Element]) -> Recipe
   ]
   while text.get(at) is some('+' | '-') {
     invariant are_terms_of(terms, text, molecule, elements) and at == terms[terms.size - 1].end
-    invariant every each in terms {
-      is_countable(each) and each.end <= text.size and are_in_table(each.atoms, elements)
-    }
-
     decreases text.size - at
 
     term = read_term(text, elements, at)
