@@ -1,7 +1,8 @@
 # isotopes
 A library for C programs that turns a chemical formula into the cluster of peaks that a mass
-spectrometer should show. You pass the formula, the charge, the resolution, a cutoff and your own
-table of isotopes. It returns each peak's m/z and height, and how much probability it discarded.
+spectrometer should show. You pass the formula, the charge or an ion such as `[M+H]+`, the
+resolution, a cutoff and your own table of isotopes. It returns each peak's m/z and height, and how
+much probability it discarded.
 
 ## Try it
 ```sh
@@ -17,6 +18,7 @@ out/peaks CHCl3 1 2000 0.02    # formula, charge, resolution, cutoff
        123.90498   1.4089e-02    3.276% |#
        discarded   1.0813e-02
 ```
+An ion can go in place of the charge, as in `out/peaks '[13C:99%]6H12O6' '[M-H]-' 5000 0.001`.
 
 ## Call it
 out/isotopes.h documents each field. Build this as peaks.c is built above.
@@ -57,10 +59,24 @@ The library keeps no state, so threads may call it at once, each with its own he
 your job, as above: a very high resolution with a cutoff near 0 can take many gigabytes, and running
 out aborts the process unless the call is inside `isotopes_TRY`.
 
-- **The formula** has symbols, counts and parentheses to any depth, as in `((CH3)3C)2O`. Anything else
-  is an error that gives the bytes to underline.
+- **The formula** has symbols, labels, counts and parentheses to any depth, as in `((CH3)3C)2O`.
+  Anything else is an error that gives the bytes to underline.
+- **A label** goes wherever a symbol does. `[13C]` is the one isotope of C in your table whose mass
+  rounds to 13, with a half rounding up, even if its abundance there is 0. `[13C:99.5%]` is that isotope
+  99.5% of the time, for each atom independently, and the rest is shared among the other isotopes in
+  your table's proportions. A label is an error if no isotope or several fit, if its figure isn't over
+  0 and at most 100, or if no other isotope has any abundance to take the rest.
+- **An ion** is a second text, for `isotopes_predict_ion(formula, ion, table, &settings)`. In
+  `[2M+Na-2H2O]3+`, M is the formula, each count multiplies the molecule or the whole term after it,
+  and `3+` is the charge, which the terms needn't explain. There are no spaces or abbreviations. The
+  charge setting has to be 0 or the ion's. All gains come first, and then the losses from the left. A
+  loss takes only what it names, so `-H` never takes a `[2H]`, and `-[13C]` takes a `[13C:100%]` but
+  never a `[13C:99%]`. The first loss that lacks its atoms is an error, and so is an ion with none left.
+- **An error** is a `bad_formula` or a `bad_ion`, whose bytes are in that text, or else is about the
+  table, the settings or the work. A misspelled ion or label points to the first character that can't
+  belong, or has size 0 and points to the end if it stops short.
 - **The charge** gives m/z = (mass − charge × the electron's mass) / |charge|. It adds no protons, so
-  write those in the formula. With 0, you get neutral masses.
+  write those in the formula, or use an ion. With 0, you get neutral masses.
 - **The resolution** R is m/Δm, where Δm is a peak's width at half height, and is the same at every
   mass. Two peaks less than m/R apart are merged at their weighted center, and two that are at least
   that far apart aren't. A row of peaks that are each too close to the next goes by what the
@@ -83,19 +99,29 @@ out aborts the process unless the call is inside `isotopes_TRY`.
 - **Time** grows with the resolution. Albumin (66 kDa) takes 0.04 s at R = 1e6, and titin (3.8 MDa)
   takes 1 s at 1e7. Sn1000 takes 6 s at 2e5, and far longer at 1e7, so set `work_limit` if a person
   is waiting. You then get an error, and never a rougher answer. A pair usually takes about 10 ns,
-  and up to 400 ns where millions of lines are all separated.
+  and up to 400 ns where millions of lines are all separated. The limit doesn't cover reading the
+  text, which is only slow if thousands of different labels are inside thousands of parentheses.
 
 ## What's proved, and what's tested
 **Proved, for every input:**
 - **Mistakes.** A formula is refused exactly when it breaks the grammar, names an element that the
-  table lacks, or has over 2^63 − 1 atoms of one. The error gives the exact bytes of the first mistake
-  that's met from the left. An unclosed group is met at the end, and the error points to the innermost.
-  Too many atoms are blamed on the symbol or group, with its count, that passes the limit.
-- **Counts.** The atoms of each element are counted exactly, through any depth of groups.
+  table lacks, has a label that's an error as above, or has over 2^63 − 1 atoms of an element. The error
+  gives the exact bytes of the first mistake that's met from the left. An unclosed group is met at the
+  end, and the error points to the innermost. Too many atoms are blamed on the symbol, label or group,
+  with its count, that passes the limit.
+- **Counts.** The atoms of each element and of each label are counted exactly, through any depth of
+  groups.
+- **Ions.** An ion that's accepted follows the grammar, and has the charge that's written. Its atoms are
+  exactly its gains less its losses, and no loss takes an atom that isn't there. A loss that's blamed
+  is the first that lacks its atoms, and the ion has no misspelling. Every error in an ion points
+  inside it, or to its end.
+- **An ion's peaks** are, to the last bit, those of any formula that has the same atoms, with the ion's
+  charge, whenever both are accepted.
 - **The table and the settings.** A mass, abundance, total, resolution, cutoff or work limit that's
-  out of range is refused, as is a repeated symbol, and none is blamed falsely. Of the table, that
-  covers the elements that the formula names. A bad table is reported before a bad setting, and both
-  before too much work. With no work limit, nothing is refused as too much work.
+  out of range is refused, as is a repeated symbol or a charge setting that's neither 0 nor the ion's,
+  and none is blamed falsely. Of the table, that covers the elements that the formula or the ion
+  names. The order is formula, ion, table, settings, and then too much work. With no work limit,
+  nothing is refused as too much work.
 - **Merging.** Every line that was worked out goes into just one peak. A peak has the total probability
   of a run of neighboring lines, and is at their weighted center, as doubles work those out. Every m/z
   is positive, and no two neighboring peaks that you get are too close.
@@ -106,7 +132,7 @@ out aborts the process unless the call is inside `isotopes_TRY`.
 - **The cutoff.** You get every merged peak that reaches it, and none that's short by more than two
   parts in a million. Heights are relative to the tallest merged peak. `discarded` is the sum of the
   other peaks and of what pruning reported.
-- **No crash or hang.** Both calls always end, though that may take very long. No index is out of
+- **No crash or hang.** All three calls always end, though that may take very long. No index is out of
   range, and no integer overflows. Only the four checks below, or running out of memory, can stop one.
 
 **Checked at run time:** that a bin has a width, that a sum falls in the window that starts at it, that
@@ -114,8 +140,10 @@ pruning leaves a line, and that only a positive charge is blamed for leaving no 
 running out of memory does. tests/accuracy.tests tries numbers from all over their ranges.
 
 **Only tested:**
-- That the lines are the molecule's true ones. That includes scaling the abundances, the charge, the
-  blur, that pruning loses no peak that matters, and that the probabilities and `discarded` add up to 1.
+- That the lines are the molecule's true ones. That includes scaling the abundances, sharing out a
+  label's figure, the charge, the blur, that pruning loses no peak that matters, and that the
+  probabilities and `discarded` add up to 1, with labels or without.
+- Just where a misspelled ion is blamed, and that an ion that's spelled right is never called misspelled.
 - Where the valleys are in a row of lines with no empty gap. So it's only tested that a hump is one
   peak, that a valley parts two, and that faint lines don't join two.
 - That the cutoff doesn't change how peaks are grouped.
@@ -123,7 +151,9 @@ running out of memory does. tests/accuracy.tests tries numbers from all over the
 
 | Tests | What they compare a prediction with |
 |-|-|
-| tests/accuracy.tests | Every choice of isotopes for small molecules, and exact binomials for one of 80,001 atoms |
+| tests/accuracy.tests | Every choice of isotopes for small molecules, and exact binomials for very large ones, with labels and without |
+| tests/ion_model.tests | The same atoms counted by hand, and the grammar a byte at a time |
+| tests/ion_examples.tests | The owner's figures for ions and labels |
 | tests/fine_structure.tests | Every line of small real molecules, at resolutions that partly merge them |
 | tests/cutoffs.tests | The same molecule at a lower cutoff, with real and made-up elements |
 | tests/humps.tests | Drawn humps of many shapes, proteins and pairs of humps |
@@ -134,8 +164,10 @@ running out of memory does. tests/accuracy.tests tries numbers from all over the
 | File | What it does |
 |-|-|
 | isotopes.stet | What C calls, and how the cutoff sets the allowance for pruning |
-| src/formula.stet, src/elements.stet | Read the formula, and check the table |
+| src/formula.stet, src/ions.stet | Read the formula and the ion |
+| src/labels.stet, src/composition.stet | Work out what a label means, and count atoms by their kind |
+| src/elements.stet | Checks the table |
 | src/distribution.stet, src/convolution.stet | Combine the distributions, and prune them |
 | src/merging.stet | Merges what the instrument can't separate |
-| src/*_rules.stet | The terms that the claims use, and their lemmas. None of it is built |
+| src/*_rules.stet, src/formula_lemmas.stet, src/ion_law.stet | The terms that the claims use, and their lemmas. None of it is built |
 | hosts/c/ | The small caller, and the C tests with made-up elements |
