@@ -65,6 +65,10 @@ dist/peaks $titin 1 1e7 1e-4 > dist/titin.txt
 test "$(grep -c % dist/titin.txt)" = 437
 test "$(awk '/100.000%/ { print $1, $2 }' dist/titin.txt)" = "3815988.91858 7.8301e-03"
 
+# An ion of 20,001 terms, which is about as long as an argument can be.
+terms=$(awk 'BEGIN { while (i++ < 10000) printf "-[2H]O+O[2H]" }')
+test "$(dist/peaks CH4 "[M$terms+H]+" 5000 0.001)" = "$(dist/peaks CH5 1 5000 0.001)"
+
 # Where whole daltons can't be separated, a wide envelope is one peak.
 test "$(dist/peaks $titin 1 1e6 1e-4 | grep -c %)" = 1
 test "$(dist/peaks Sn1000 1 1e5 1e-4 | grep -c %)" = 1
@@ -85,3 +89,6 @@ for cutoff in 0.01 0.001 0.000001; do
   expect_one_peak_at 145277.646 C6470H9972N1712O2012S42 0 72500 $cutoff
 done
 expect_one_peak_at 6983.8255 C6172H9696N1697O1846S77 20 70000 0.001
+
+# So is labeled titin. Its average mass was added up separately.
+expect_one_peak_at 4028.2365 '[13C:99%]169719H270466[15N:98%]45688O52238S911' '[M+1000H]1000+' 1e6 1e-4
