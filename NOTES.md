@@ -24,6 +24,8 @@
 
 ## Other rules
 - Of two peaks, the lighter one's mass sets the width m/R. So R = 100 just separates 100 from 101.
+- A shoulder can be a peak, in spite of rule 3: a weak line that's over m/R from a tall one is its own
+  peak if the line between them is under 7/8 of it.
 - The floor of a valley is never a peak of its own. It's cut at about its lowest point, and each part
   counts toward the hump on its side. An exactly level floor may go mostly to one side.
 - Two lines that are from 1 to 1.25 m/R apart are cut halfway, if what's within m/R of each, on either
