@@ -1,12 +1,12 @@
 # Notes
 
 ## Open questions
-1. Do labeled atoms count toward their element's limit? Today they do, so `C9223372036854775807[13C]`
-   has too many atoms. The alternative is a limit for each label.
-2. Is a term's formula "a formula" when it has a `[` with no digit after it? Today it is, so
-   `[M+[Fe]]+` points to the inner `[`. The alternative is the `F`, the first character that can't belong.
-3. Is an element checked if the ion loses all of it? Today it is, since the formula names it. So a bad
-   entry for Cl refuses `CH3Cl` as `[M-Cl]+`, though `CH3` with charge 1 has peaks.
+1. Should every space be ignored, even where that takes a guess? Without its space, the hydrate
+   `CuSO4 5H2O` has 45 oxygens, `NaCl 2H2O` has two chlorines, and `C o` is cobalt. Rule 5 forbids a
+   guess, so today those three kinds of space are still errors, as under "Other rules". That refuses
+   `H 2O` too, which looks just like `KF 2H2O`. The alternative is to ignore them, and give those peaks.
+2. Is a count with a space on both sides a guess too? Today it isn't, so that `C 8 H 10` works. But
+   then `NaCl 2 H2O` is `NaCl2H2O`. The alternative is to refuse a space between a term and its count.
 
 ## Rules that must always hold
 1. I never lose a peak that reaches my cutoff, however large the molecule is, with labels or without. A
@@ -21,6 +21,7 @@
    memory is my software's job.
 7. An ion gives exactly the peaks of its atoms written out as one formula with its charge.
 8. A loss never takes an atom that isn't there.
+9. When I get peaks for pasted text, they're exactly the peaks of that text without its spaces.
 
 ## Other rules
 - Of two peaks, the lighter one's mass sets the width m/R. So R = 100 just separates 100 from 101.
@@ -38,15 +39,22 @@
 - With a cutoff of 0, only probabilities under about 1e-308 are lost, and `discarded` is 0.
 - A symbol is a capital and all the small letters after it. `Co` is never read as `CO`.
 - A count can't be 0 or begin with 0, since `C02` is most likely a slip for `CO2`.
-- In a formula, spaces, dots, charge signs and a leading count are all errors. So is a `[` with no digit
-  after it, which is blamed itself.
+- In a formula, dots, commas, charge signs and a leading count are all errors. So is a `[` with no digit
+  after it, which is blamed itself, in an ion's term too, as in `[M+[Fe]]+`.
+- Ordinary spaces are ignored in a formula and in an ion. So are tabs, carriage returns and line feeds,
+  but only before or after the whole text. A text with nothing else in it is empty.
+- Spaces are still an error between two digits (`C1 2`), between a letter and a small letter (`C o`), and
+  between a symbol, label or group and a count that touches the next one (`NaCl 2H2O`). The first is blamed.
+- An error counts the bytes of the text as I pasted it, and covers the ignored spaces inside it, but none
+  around it. A text that stops short is blamed just after its last character that isn't ignored, and an
+  empty one at byte 0.
 - If several groups are never closed, the error points to the innermost.
 - An element can have at most 2^63 − 1 atoms, counting its labeled ones. In an ion, that's before the
   losses, and the error points to the `M` with its count, or to the term with its sign, that passes it.
 - The formula is checked first, then the ion, the table and the settings. In the ion, the spelling comes
   first, then the limit on atoms, then the losses. Only the first problem is reported.
 - Only the elements that the formula, the ion or their labels name are checked, so a table may list
-  others with no abundances.
+  others with no abundances. An element is checked even if the ion loses all of it.
 - An element's abundances have to add up to 1 within 0.001, and are then scaled to exactly 1.
   Percentages are refused, and so is a symbol that's listed twice.
 - Masses are from 1e-100 to 1e100, and the resolution from 1 to 1e12, so that doubles can hold the work.
