@@ -1,0 +1,35 @@
+fn tidied(text: Str) -> Text { tidy(text).utf8_lossy() }
+
+test tidied {
+  "C8H10N4O2"              => "C8H10N4O2"
+  "C8 H10   N4 O2"         => "C8H10N4O2"
+  "C 8 H 10 Cl 2"          => "C8H10Cl2"
+  "( C H3 ) 2 C O"         => "(CH3)2CO"
+  "[ 13 C : 99 . 5 % ] 6"  => "[13C:99.5%]6"
+  "[ 2M + 3H2O - 2 H ] 2+" => "[2M+3H2O-2H]2+"
+  " \t\r\n C O\n \r\t "    => "CO"
+  "C \t H\r\nO"            => "C\tH\r\nO"
+  " \t\r\n"                => ""
+  ""                       => ""
+}
+
+test "no other kind of space is ignored, even at an end" {
+  other = each("\u{a0}", "\u{2009}", "\u{b}", "\u{c}", "\u{0}")
+  expect tidied(" {other} C {other} O {other} ") == "{other}C{other}O{other}"
+}
+
+test "a gap keeps one space if closing it would be a guess" {
+  (before, after) = each(
+    ("CuSO4", "5H2O"),
+    ("C1", "0"),
+    ("[1", "3C]"),
+    ("[M]1", "2+"),
+    ("C", "o"),
+    ("Uu", "o"),
+    ("NaCl", "2H2O"),
+    ("KF", "10(H2O)"),
+    ("Al(OH)", "2H2O"),
+    ("Na[37Cl]", "2[2H]2O"),
+  )
+  expect tidied(" {before}{each(" ", "   ")}{after} ") == "{before} {after}"
+}
