@@ -1,5 +1,7 @@
 // Takes the spaces out of a formula or an ion that was pasted, such as C8 H10 N4 O2.
 
+import ./formula { Mistake }
+
 const blanks = ascii_set(" \t\r\n")
 const spaces = ascii_set(" ")
 const digits = ascii_set_where(c => c is '0'..='9')
@@ -15,6 +17,30 @@ pub fn tidy(text: [u8]) -> List<u8> {
   }
 
   tidied
+}
+
+// Moves a mistake that was found in `tidy(text)` to the same characters of `text`.
+pub fn locate(found: Mistake, text: [u8]) -> Mistake {
+  require found.start >= 0 and found.size >= 0
+
+  end = end_of_kept(text, found.start + found.size)
+  start = if found.size == 0 { end } else { end_of_kept(text, found.start + 1) - 1 }
+  Mistake { kind: found.kind, start, size: end - start }
+}
+
+// Returns the size of the shortest start of the text that has `count` of the bytes that `tidy`
+// keeps.
+fn end_of_kept(text: [u8], count: Int) -> Size {
+  if count == 0 { return 0 }
+
+  (start, end) = inner_part(text)
+  var kept = 0
+  for at in start..end {
+    if not is_spare_space(text, at) { kept += 1 }
+    if kept == count { return at + 1 }
+  }
+
+  panic("a mistake is inside the text that it was found in")
 }
 
 // Returns where the text starts and ends, without the blanks around it.

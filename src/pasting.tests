@@ -33,3 +33,21 @@ test "a gap keeps one space if closing it would be a guess" {
   )
   expect tidied(" {before}{each(" ", "   ")}{after} ") == "{before} {after}"
 }
+
+// Puts < and > around the part of the text that `start` and `size` cover once it's tidied.
+fn located(text: Str, start: Int, size: Int) -> Text {
+  found = locate(Mistake { kind: :unexpected_character, start, size }, text)
+  end = found.start + found.size
+  "{text[..found.start]}<{text[found.start..end]}>{text[end..]}"
+}
+
+test located {
+  "CH4", 1, 2         => "C<H4>"
+  "\t C  H4 \n", 0, 1 => "\t <C>  H4 \n"
+  "\t C  H4 \n", 1, 2 => "\t C  <H4> \n"
+  "C (  ) 2", 1, 2    => "C <(  )> 2"
+  "C \t H", 1, 1      => "C <\t> H"
+  " C1   2", 2, 1     => " C1< >  2"
+  " [M + H] \n", 5, 0 => " [M + H]<> \n"
+  "  \n", 0, 0        => "<>  \n"
+}
