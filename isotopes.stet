@@ -10,6 +10,7 @@ import ./src/formula as parser { Mistake }
 import ./src/ions
 import ./src/labels { labeled_isotopes }
 import ./src/merging { Instrument }
+import ./src/pasting { tidy }
 
 // In daltons, from CODATA 2022.
 export const electron_mass = 0.0005485799090441
@@ -62,8 +63,8 @@ pub type Problem =
 const pruning_margin = 1e-6
 
 // Returns the peaks of an ion, given its whole formula, including any protons that it has gained.
-// It may have labels, such as [13C] or [15N:98%], and needs no zero byte after it. Only the
-// elements that it names are checked, and nothing is kept from the arguments.
+// It may have labels, such as [13C] or [15N:98%], and spaces, and needs no zero byte after it. Only
+// the elements that it names are checked, and nothing is kept from the arguments.
 export fn predict(formula: [u8], elements: [Element], settings: Settings) -> Cluster fails Problem {
   // A formula is refused exactly when it has a mistake, and the error points to the first one.
   spec first_mistake = parser.first_mistake(formula, elements, 0)
@@ -110,7 +111,8 @@ export fn predict(formula: [u8], elements: [Element], settings: Settings) -> Clu
 }
 
 // Returns the peaks of an ion such as [M+H]+ or [2M+Na-H2O]2+, where M is `formula`. They're just
-// what `predict` gives for its atoms and its charge. Neither text needs a zero byte after it.
+// what `predict` gives for its atoms and its charge. Either text may have spaces, and neither
+// needs a zero byte after it.
 export fn predict_ion(formula: [u8], ion: [u8], elements: [Element], settings: Settings) -> Cluster
     fails Problem {
   // The formula's mistakes come first, and are the same as with no ion.
@@ -147,8 +149,11 @@ export fn predict_ion(formula: [u8], ion: [u8], elements: [Element], settings: S
   claim never panics except [arithmetic_broke]
   claim terminates
 
-  molecule = parser.parse(formula, elements) catch mistake { fail :bad_formula(mistake) }
-  made = ions.parse(ion, molecule, elements) catch mistake { fail :bad_ion(mistake) }
+  molecule = read_formula(formula, elements)
+  made = ions.parse(tidy(ion), molecule, elements) catch mistake {
+    fail :bad_ion(pasting.locate(mistake, ion))
+  }
+
   parts = parts_of(made.atoms, elements)
   if settings.charge != 0 and settings.charge != made.charge { fail :bad_setting(:ion_charge) }
 
@@ -161,8 +166,13 @@ fn ion_of(formula: [u8], elements: [Element], settings: Settings) -> Distributio
   claim if succeeds { is_acceptable(formula, elements, settings) }
   claim if fails problem { is_real(problem, formula, elements, settings) }
 
-  atoms = parser.parse(formula, elements) catch mistake { fail :bad_formula(mistake) }
-  lines_of(parts_of(atoms, elements), settings)
+  lines_of(parts_of(read_formula(formula, elements), elements), settings)
+}
+
+fn read_formula(formula: [u8], elements: [Element]) -> Composition fails Problem {
+  parser.parse(tidy(formula), elements) catch mistake {
+    fail :bad_formula(pasting.locate(mistake, formula))
+  }
 }
 
 // Checks the settings, and returns the lines of the ion that has these parts.

@@ -144,19 +144,41 @@ table after(seen: Seen, byte: u8) -> Seen? {
 
 // Returns where an ion is first misspelled, if it is.
 fn first_misspelling(ion: [u8]) -> Int? {
-  var seen = Seen.nothing
-  for at in 0..=ion.size {
-    if seen is :all and at == ion.size { return none }
-    next = if ion.get(at) is some(byte) { after(seen, byte) } else { none }
-    seen = next else return if seen is :label_bracket { at - 1 } else { at }
+  var seen = Seen.nothing, end = 0
+  for at, byte in ion {
+    if byte == ' ' and not is_misleading_gap(seen, ion[at..].trim_start()) { continue }
+    seen = after(seen, byte) else return if seen is :label_bracket { end - 1 } else { at }
+    end = at + 1
   }
 
-  panic("the end has no byte to read")
+  match seen {
+    :all => none
+    :label_bracket => end - 1
+    else => end
+  }
+}
+
+// Whether spaces before `rest` split a number or a symbol, or set a count against the next term.
+fn is_misleading_gap(seen: Seen, rest: [u8]) -> Bool {
+  next = rest.first() else return false
+  match seen {
+    :copies | :times | :count | :charge | :mass_number | :whole | :decimals => next.is_digit()
+    :m | :symbol | :label_symbol if next is 'a'..='z' => true
+    :m | :symbol | :label_symbol | :label | :closed =>
+      next.is_digit() and rest.first_where(byte => not byte.is_digit()) is some('A'..='Z' | '[')
+    else => false
+  }
 }
 
 // Adds, removes or replaces a byte or two of a correct ion.
 fn draw_typo(edit rng: random.Rng) -> List<u8> {
-  correct = ["[M]+", "[M+H]+", "[12M-10Cl2+HCl]20-", "[M+2[2H]10-[13C:99.5%]H+[37Cl:9%]]2+"]
+  correct = [
+    "[M]+",
+    "[M+H]+",
+    "[12M-10Cl2+HCl]20-",
+    "[M+2[2H]10-[13C:99.5%]H+[37Cl:9%]]2+",
+    " [2 M + 10H 2 Cl - [ 13C : 99.5 % ]]  2+ ",
+  ]
   keys = "[]+-0129MHCl:.% x"
   var ion = copy correct[rng.below(correct.size)].bytes
   for _ in 0..=rng.below(2) {
@@ -184,8 +206,9 @@ test "a mistyped ion is blamed at the first character that can't belong" (seed: 
 
       match found.kind {
         :unexpected_character | :bad_count => expect misspelling == found.start and found.size > 0
-        :unexpected_end =>
-          expect misspelling == ion.size and found.start == ion.size and found.size == 0
+        :unexpected_end => expect misspelling == found.start
+          and found.start == ion.trim_end().size
+          and found.size == 0
         :missing_atoms => expect misspelling is none
         :unknown_element | :unknown_isotope | :bad_percentage =>
           expect found.start + found.size <= (misspelling else ion.size)
