@@ -1,7 +1,7 @@
 // Compares `predict_ion` with doing the same job by hand.
 
 import random
-import ../isotopes { Settings, predict, predict_ion }
+import ../isotopes { Problem, Settings, predict, predict_ion }
 import ../src/formula { Mistake }
 import ./helpers { natural }
 
@@ -219,5 +219,53 @@ test "a mistyped ion is blamed at the first character that can't belong" (seed: 
     }
 
     panic("the resolution is out of range")
+  }
+}
+
+// Puts blanks around the text, and spaces anywhere but before a digit or a small letter. Returns
+// that, and where each byte went.
+fn draw_pasted(edit rng: random.Rng, text: [u8]) -> (List<u8>, List<Int>) {
+  margins = ["", " ", "\n", "\t \r\n "]
+  var pasted = copy margins[rng.below(margins.size)].bytes, places = List<Int>()
+  for byte in text {
+    if byte is not '0'..='9' | 'a'..='z' { pasted.extend(" ".repeat(rng.below(3))) }
+    places.push(pasted.size)
+    pasted.push(byte)
+  }
+
+  pasted.extend(margins[rng.below(margins.size)])
+  (pasted, places)
+}
+
+fn moved(found: Mistake, places: [Int]) -> Mistake {
+  end = if places.is_empty() { 0 } else { places[found.start + found.size - 1] + 1 }
+  start = if found.size == 0 { end } else { places[found.start] }
+  Mistake { kind: found.kind, start, size: end - start }
+}
+
+test "pasted text has the same peaks, or the same mistake in the same characters" (seed: u64) {
+  var rng = random.new(seed)
+  settings = Settings { charge: 0, resolution: 100.0, cutoff: 0.01 }
+  for _ in 0..20 {
+    var formula = draw_formula(edit rng, 4).text.into_bytes()
+    if rng.below(3) == 0 { _ = formula.remove(rng.below(formula.size)) }
+    ion = draw_typo(edit rng).replace(" ", "")
+    (pasted_formula, formula_places) = draw_pasted(edit rng, formula)
+    (pasted_ion, ion_places) = draw_pasted(edit rng, ion)
+
+    cluster = predict_ion(formula, ion, natural, settings) catch problem {
+      expected = match problem {
+        :bad_formula(found) => Problem.bad_formula(moved(found, formula_places))
+        :bad_ion(found) => Problem.bad_ion(moved(found, ion_places))
+        else => problem
+      }
+
+      expect predict_ion(pasted_formula, pasted_ion, natural, settings) fails actual
+        and actual == expected
+      continue
+    }
+
+    expect predict_ion(pasted_formula, pasted_ion, natural, settings) == cluster
+    expect predict(pasted_formula, natural, settings) == predict(formula, natural, settings)
   }
 }
