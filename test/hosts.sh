@@ -53,6 +53,29 @@ status 1"
 test "$(refusal CH4 1.5)" = "usage: peaks FORMULA CHARGE|ION RESOLUTION CUTOFF
 status 2"
 
+# Pasted text prints the same as it does without its spaces, and its errors still line up.
+caffeine=$(dist/peaks C8H10N4O2 '[M+H]+' 5000 0.001)
+test "$(dist/peaks 'C8 H10 N4 O2' '[M + H]+' 5000 0.001)" = "$caffeine"
+test "$(first_peak "$(printf '\t C6H12O6 \r\n ')" "$(printf '[M + H - H2O]+\n ')")" = 163.06010
+test "$(refusal "$(printf '\r\n\tC8 Xe2')" 1)" = "   C8 Xe2
+      ^~
+character 7: this element isn't in the table
+status 1"
+test "$(refusal 'Na2SO4 10H2O' 1)" = "Na2SO4 10H2O
+      ^
+character 7: this character can't go here
+status 1"
+test "$(refusal CH4 '  ' | tail -n 2)" = "character 1 of the ion: this stops short
+status 1"
+
+# Each of these gaps is about as long as an argument can be.
+gap=$(printf '%130000s' '')
+test "$(dist/peaks "C${gap}8 H10N4O2" "[M+H]+$gap" 5000 0.001)" = "$caffeine"
+test "$(refusal "K${gap}2H2O" 1 | tail -n 2)" = "character 2: this character can't go here
+status 1"
+test "$(refusal "C8${gap}Xe" 1 | tail -n 2)" = "character 130003: this element isn't in the table
+status 1"
+
 # This is well within the work limit, but would take over 3 GB.
 status=0
 message=$(dist/peaks C100H100N30O20 0 1e12 0 2>&1 > /dev/null) || status=$?

@@ -40,7 +40,9 @@ static void plot(const isotopes_Cluster *cluster) {
 }
 
 static void underline(const char *text, isotopes_Mistake mistake) {
-  fprintf(stderr, "%s\n%*s^", text, (int)mistake.start, "");
+  // A pasted tab or line break would push the text out of line with the marks under it.
+  for (const char *c = text; *c; c++) fputc(strchr("\t\r\n", *c) ? ' ' : *c, stderr);
+  fprintf(stderr, "\n%*s^", (int)mistake.start, "");
   for (int64_t i = 1; i < mistake.size; i++) {
     bool is_ascii = (unsigned char)text[mistake.start + i] < 0x80;
     if (is_ascii) fputc('~', stderr);

@@ -108,6 +108,14 @@ static void test_ions(void) {
   EXPECT(problem.kind == isotopes_Problem_bad_setting && problem.bad_setting == isotopes_Setting_ion_charge);
 }
 
+static void test_pasted_text(void) {
+  EXPECT_PEAKS(predict("\t( A  M )2 \r\n", sharp), 0, {30, 0.25, 0.5}, {31, 0.5, 1}, {32, 0.25, 0.5});
+  EXPECT_PEAKS(predict_ion("A M", "[2M + [11A] - 2A]-\n", sharp), 0, {21 + isotopes_electron_mass, 1, 1});
+  EXPECT(is_mistake(" A2 (B Zz)3", isotopes_MistakeKind_unknown_element, 7, 2));
+  EXPECT(is_mistake("A2 5B", isotopes_MistakeKind_unexpected_character, 2, 1));
+  EXPECT(is_mistake("  \n", isotopes_MistakeKind_empty_formula, 0, 0));
+}
+
 // Older software may have stored these numbers.
 _Static_assert(isotopes_Problem_too_much_work == 3 && isotopes_MistakeKind_unclosed_group == 7 &&
                isotopes_Setting_work_limit == 3, "a new case goes last");
@@ -136,6 +144,7 @@ int main(void) {
   test_peaks();
   test_problems();
   test_ions();
+  test_pasted_text();
   test_running_out_of_memory();
   test_threads();
   puts("The C tests passed.");
