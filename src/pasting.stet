@@ -1,5 +1,7 @@
 // Takes the spaces out of a formula or an ion that was pasted, such as C8 H10 N4 O2.
 
+part pasting_rules
+
 import ./formula { Mistake }
 
 const blanks = ascii_set(" \t\r\n")
@@ -9,10 +11,20 @@ const digits = ascii_set_where(c => c is '0'..='9')
 // Returns the text without the bytes that are ignored. A blank that can't be ignored stays in, so
 // the parser blames it in its turn, like any other stray character.
 pub fn tidy(text: [u8]) -> List<u8> {
+  claim result == kept(text, text.size)
+
+  // Text with no blanks is read just as it is.
+  claim if not text.any(is_blank) { result == text }
+
   (start, end) = inner_part(text)
+  proof margin_adds_nothing(text, 0, start)
+  proof margin_adds_nothing(text, end, text.size)
   var tidied = List<u8>()
   tidied.reserve(end - start)
   for at in start..end {
+    invariant tidied == kept(text, at)
+    invariant if not text.any(is_blank) { tidied == text[..at] }
+
     if not is_spare_space(text, at) { tidied.push(text[at]) }
   }
 
@@ -21,7 +33,9 @@ pub fn tidy(text: [u8]) -> List<u8> {
 
 // Moves a mistake that was found in `tidy(text)` to the same characters of `text`.
 pub fn locate(found: Mistake, text: [u8]) -> Mistake {
-  require found.start >= 0 and found.size >= 0
+  proved require 0 <= found.start <= found.start + found.size <= kept(text, text.size).size
+  claim is_located(result, found, text)
+  claim if not text.any(is_blank) { result == found }
 
   end = end_of_kept(text, found.start + found.size)
   start = if found.size == 0 { end } else { end_of_kept(text, found.start + 1) - 1 }
@@ -31,13 +45,26 @@ pub fn locate(found: Mistake, text: [u8]) -> Mistake {
 // Returns the size of the shortest start of the text that has `count` of the bytes that `tidy`
 // keeps.
 fn end_of_kept(text: [u8], count: Int) -> Size {
+  proved require 0 <= count <= kept(text, text.size).size
+  claim result <= text.size and kept(text, result).size == count
+  claim result == 0 or is_kept(text, result - 1)
+  claim every size in 0..result { kept(text, size).size < count }
+  claim if not text.any(is_blank) { result == count }
+  claim never panics
+
   if count == 0 { return 0 }
 
   (start, end) = inner_part(text)
-  var kept = 0
+  proof margin_adds_nothing(text, 0, start)
+  proof margin_adds_nothing(text, end, text.size)
+  var seen = 0
   for at in start..end {
-    if not is_spare_space(text, at) { kept += 1 }
-    if kept == count { return at + 1 }
+    invariant seen == kept(text, at).size and seen < count
+    invariant every size in 0..=at { kept(text, size).size < count }
+    invariant if not text.any(is_blank) { seen == at }
+
+    if not is_spare_space(text, at) { seen += 1 }
+    if seen == count { return at + 1 }
   }
 
   panic("a mistake is inside the text that it was found in")
@@ -45,12 +72,16 @@ fn end_of_kept(text: [u8], count: Int) -> Size {
 
 // Returns where the text starts and ends, without the blanks around it.
 fn inner_part(text: [u8]) -> (Size, Size) {
+  claim result.0 <= result.1 <= text.size
+  claim every at in 0..text.size { is_in_margin(text, at) == (at < result.0 or at >= result.1) }
+
   last = text.find_last_where(byte => not blanks.has(byte)) else return (0, 0)
   (text.skip(0, blanks), last + 1)
 }
 
 fn is_spare_space(text: [u8], at: Size) -> Bool {
   require at < text.size
+  claim result == (text[at] == ' ' and not is_misleading(text, at))
 
   text[at] == ' ' and (at == 0 or not is_guess_to_join(text[at - 1], text, at))
 }

@@ -1,0 +1,71 @@
+// Which bytes of a pasted text are ignored, one at a time. Only claims use this.
+
+part of pasting
+
+pub spec fn is_blank(byte: u8) -> Bool { byte is ' ' | '\t' | '\r' | '\n' }
+
+spec fn is_in_margin(text: [u8], at: Int) -> Bool {
+  require 0 <= at < text.size
+
+  (every i in 0..=at { is_blank(text[i]) }) or every i in at..text.size { is_blank(text[i]) }
+}
+
+// Whether the spaces from `at` split a number or a symbol, or set a count against the next term.
+spec fn is_misleading(text: [u8], at: Int) -> Bool {
+  require 0 <= at < text.size
+
+  next = text.skip(at, spaces)
+  if at == 0 or next == text.size { return false }
+  match text[at - 1] {
+    '0'..='9' => text[next] is '0'..='9'
+    'A'..='Z' | 'a'..='z' => text[next] is 'a'..='z' or is_leading_count(text, next)
+    ')' | ']' => is_leading_count(text, next)
+    else => false
+  }
+}
+
+spec fn is_leading_count(text: [u8], at: Int) -> Bool {
+  require 0 <= at <= text.size
+
+  end = text.skip(at, digits)
+  at < end < text.size and text[end] is 'A'..='Z' | '(' | '['
+}
+
+spec fn is_kept(text: [u8], at: Int) -> Bool {
+  require 0 <= at < text.size
+
+  not is_in_margin(text, at) and (text[at] != ' ' or is_misleading(text, at))
+}
+
+// What's kept of the first `size` bytes.
+spec fn kept(text: [u8], size: Int) -> [u8] {
+  require 0 <= size <= text.size
+  claim result.size <= size
+
+  if size == 0 { return [] }
+  if is_kept(text, size - 1) {
+    kept(text, size - 1) + [text[size - 1]]
+  } else {
+    kept(text, size - 1)
+  }
+}
+
+// Whether `mistake` covers the characters of `text` that `found` does of what's kept, and no
+// ignored byte around them.
+pub spec fn is_located(mistake: Mistake, found: Mistake, text: [u8]) -> Bool {
+  (start, end) = (mistake.start, mistake.start + mistake.size)
+  mistake.kind == found.kind
+    and 0 <= start <= end <= text.size
+    and kept(text, start).size == found.start
+    and kept(text, end).size == found.start + found.size
+    and (start == end or is_kept(text, start))
+    and (end == 0 or is_kept(text, end - 1))
+}
+
+proof fn margin_adds_nothing(text: [u8], start: Int, end: Int) {
+  require 0 <= start <= end <= text.size and every at in start..end { is_in_margin(text, at) }
+  claim every at in start..=end { kept(text, at) == kept(text, start) }
+  decreases end
+
+  if start < end { margin_adds_nothing(text, start, end - 1) }
+}
