@@ -10,7 +10,7 @@ import ./src/formula as parser { Mistake }
 import ./src/ions
 import ./src/labels { labeled_isotopes }
 import ./src/merging { Instrument }
-import ./src/pasting { tidy }
+import ./src/pasting { all_kept, is_located, tidy }
 
 // In daltons, from CODATA 2022.
 export const electron_mass = 0.0005485799090441
@@ -66,23 +66,23 @@ const pruning_margin = 1e-6
 // It may have labels, such as [13C] or [15N:98%], and spaces, and needs no zero byte after it. Only
 // the elements that it names are checked, and nothing is kept from the arguments.
 export fn predict(formula: [u8], elements: [Element], settings: Settings) -> Cluster fails Problem {
-  // A formula is refused exactly when it has a mistake, and the error points to the first one.
-  spec first_mistake = parser.first_mistake(formula, elements, 0)
-  claim (fails :bad_formula(_)) == (first_mistake is not none)
-  claim if fails :bad_formula(mistake) { parser.points_to(mistake, first_mistake) }
+  // A formula is refused exactly when what's kept of it has a mistake, and the error points to the
+  // first one, in the text as it was pasted.
+  spec text = all_kept(formula)
+  claim (fails :bad_formula(_)) == (parser.first_mistake(text, elements, 0) is not none)
+  claim if fails :bad_formula(mistake) { is_first_mistake(mistake, formula, elements) }
 
-  claim if succeeds { parser.is_well_formed(formula) }
-  claim if fails :bad_formula(mistake) { parser.is_true_of(mistake, formula, elements) }
+  claim if succeeds { parser.is_well_formed(text) }
 
   // A correct formula is never called a typing mistake.
-  claim if parser.is_well_formed(formula) and fails :bad_formula(mistake) {
+  claim if parser.is_well_formed(text) and fails :bad_formula(mistake) {
     mistake.kind is :unknown_element | :too_many_atoms | :unknown_isotope | :ambiguous_isotope
       | :bad_percentage | :no_other_isotope
   }
 
   // A bad number in the table or the settings is refused, and a good one is never blamed.
   // - When a positive charge is too high, or the work passes a limit that's set, is only tested.
-  claim if succeeds { is_acceptable(formula, elements, settings) }
+  claim if succeeds { is_acceptable(text, elements, settings) }
   claim if fails problem { is_real(problem, formula, elements, settings) }
 
   // The ion's lines are merged, and then each peak is either returned or counted as discarded.
@@ -116,23 +116,25 @@ export fn predict(formula: [u8], elements: [Element], settings: Settings) -> Clu
 export fn predict_ion(formula: [u8], ion: [u8], elements: [Element], settings: Settings) -> Cluster
     fails Problem {
   // The formula's mistakes come first, and are the same as with no ion.
-  spec first_mistake = parser.first_mistake(formula, elements, 0)
-  claim (fails :bad_formula(_)) == (first_mistake is not none)
-  claim if fails :bad_formula(mistake) { parser.points_to(mistake, first_mistake) }
+  claim (fails :bad_formula(_))
+    == (parser.first_mistake(all_kept(formula), elements, 0) is not none)
+  claim if fails :bad_formula(mistake) { is_first_mistake(mistake, formula, elements) }
 
   // Then come the ion's. If it has none, the rest goes by its atoms and its charge.
   // - Where a misspelled ion is blamed, and that a right spelling never is, are only tested.
-  claim if parser.parse(formula, elements) returns molecule {
-    (fails :bad_ion(_)) == (ions.parse(ion, molecule, elements) fails _)
+  claim if parser.parse(tidy(formula), elements) returns molecule {
+    (fails :bad_ion(_)) == (ions.parse(tidy(ion), molecule, elements) fails _)
   }
 
-  claim if parser.parse(formula, elements) returns molecule and fails :bad_ion(mistake) {
-    ions.is_true_of(mistake, ion, molecule, elements)
+  claim if parser.parse(tidy(formula), elements) returns molecule and fails :bad_ion(mistake) {
+    any found: Mistake {
+      is_located(mistake, found, ion) and ions.is_true_of(found, all_kept(ion), molecule, elements)
+    }
   }
 
-  claim if parser.parse(formula, elements) returns molecule
-      and ions.parse(ion, molecule, elements) returns made {
-    ions.is_made_by(made, ion, molecule, elements)
+  claim if parser.parse(tidy(formula), elements) returns molecule
+      and ions.parse(tidy(ion), molecule, elements) returns made {
+    ions.is_made_by(made, all_kept(ion), molecule, elements)
       and (if succeeds { is_prediction_of(result, made, elements, settings) })
       and (if fails problem { is_real_for(problem, made, elements, settings) })
   }
@@ -163,7 +165,7 @@ export fn predict_ion(formula: [u8], ion: [u8], elements: [Element], settings: S
 
 // Checks the arguments, and returns the ion's lines by their m/z.
 fn ion_of(formula: [u8], elements: [Element], settings: Settings) -> Distribution fails Problem {
-  claim if succeeds { is_acceptable(formula, elements, settings) }
+  claim if succeeds { is_acceptable(all_kept(formula), elements, settings) }
   claim if fails problem { is_real(problem, formula, elements, settings) }
 
   lines_of(parts_of(read_formula(formula, elements), elements), settings)

@@ -10,9 +10,9 @@ pub proof fn ion_is_its_formula(
   elements: [Element],
   settings: Settings,
 ) {
-  claim if parser.parse(formula, elements) returns molecule
-      and ions.parse(ion, molecule, elements) returns made
-      and parser.parse(by_hand, elements) returns atoms
+  claim if parser.parse(tidy(formula), elements) returns molecule
+      and ions.parse(tidy(ion), molecule, elements) returns made
+      and parser.parse(tidy(by_hand), elements) returns atoms
       and have_same_atoms(made.atoms, atoms)
       and predict_ion(formula, ion, elements, settings) returns cluster
       and predict(by_hand, elements, Settings {
@@ -22,9 +22,9 @@ pub proof fn ion_is_its_formula(
     identical(cluster, expected)
   }
 
-  if parser.parse(formula, elements) returns molecule
-      and ions.parse(ion, molecule, elements) returns made
-      and parser.parse(by_hand, elements) returns atoms
+  if parser.parse(tidy(formula), elements) returns molecule
+      and ions.parse(tidy(ion), molecule, elements) returns made
+      and parser.parse(tidy(by_hand), elements) returns atoms
       and have_same_atoms(made.atoms, atoms) {
     same_atoms_have_same_parts(made.atoms, atoms, elements)
   }

@@ -11,7 +11,7 @@ const digits = ascii_set_where(c => c is '0'..='9')
 // Returns the text without the bytes that are ignored. A blank that can't be ignored stays in, so
 // the parser blames it in its turn, like any other stray character.
 pub fn tidy(text: [u8]) -> List<u8> {
-  claim result == kept(text, text.size)
+  claim result == all_kept(text)
 
   // Text with no blanks is read just as it is.
   claim if not text.any(is_blank) { result == text }
@@ -33,7 +33,7 @@ pub fn tidy(text: [u8]) -> List<u8> {
 
 // Moves a mistake that was found in `tidy(text)` to the same characters of `text`.
 pub fn locate(found: Mistake, text: [u8]) -> Mistake {
-  proved require 0 <= found.start <= found.start + found.size <= kept(text, text.size).size
+  proved require 0 <= found.start <= found.start + found.size <= all_kept(text).size
   claim is_located(result, found, text)
   claim if not text.any(is_blank) { result == found }
 
@@ -45,7 +45,7 @@ pub fn locate(found: Mistake, text: [u8]) -> Mistake {
 // Returns the size of the shortest start of the text that has `count` of the bytes that `tidy`
 // keeps.
 fn end_of_kept(text: [u8], count: Int) -> Size {
-  proved require 0 <= count <= kept(text, text.size).size
+  proved require 0 <= count <= all_kept(text).size
   claim result <= text.size and kept(text, result).size == count
   claim result == 0 or is_kept(text, result - 1)
   claim every size in 0..result { kept(text, size).size < count }

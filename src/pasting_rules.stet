@@ -50,6 +50,8 @@ spec fn kept(text: [u8], size: Int) -> [u8] {
   }
 }
 
+pub spec fn all_kept(text: [u8]) -> [u8] { kept(text, text.size) }
+
 // Whether `mistake` covers the characters of `text` that `found` does of what's kept, and no
 // ignored byte around them.
 pub spec fn is_located(mistake: Mistake, found: Mistake, text: [u8]) -> Bool {

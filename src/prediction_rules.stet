@@ -10,16 +10,26 @@ spec fn is_acceptable(formula: [u8], elements: [Element], settings: Settings) ->
 }
 
 spec fn is_real(problem: Problem, formula: [u8], elements: [Element], settings: Settings) -> Bool {
+  text = all_kept(formula)
   match problem {
-    :bad_formula(mistake) => parser.points_to(mistake, parser.first_mistake(formula, elements, 0))
-      and parser.is_true_of(mistake, formula, elements)
+    :bad_formula(mistake) => is_first_mistake(mistake, formula, elements)
     :bad_ion(_) => false
     :bad_table(flaw) =>
-      is_named(flaw.element, formula, elements) and has_flaw(elements, flaw.element, flaw.kind)
-    :bad_setting(_) | :too_much_work => parser.first_mistake(formula, elements, 0) is none
-      and parser.is_well_formed(formula)
-      and is_table_sound(formula, elements, elements.size)
+      is_named(flaw.element, text, elements) and has_flaw(elements, flaw.element, flaw.kind)
+    :bad_setting(_) | :too_much_work => parser.first_mistake(text, elements, 0) is none
+      and parser.is_well_formed(text)
+      and is_table_sound(text, elements, elements.size)
       and is_fault_of(problem, settings)
+  }
+}
+
+// Whether this is the first mistake in what's kept of a formula, at its place in the pasted text.
+spec fn is_first_mistake(mistake: Mistake, formula: [u8], elements: [Element]) -> Bool {
+  text = all_kept(formula)
+  any found: Mistake {
+    is_located(mistake, found, formula)
+      and parser.points_to(found, parser.first_mistake(text, elements, 0))
+      and parser.is_true_of(found, text, elements)
   }
 }
 
