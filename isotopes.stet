@@ -1,6 +1,6 @@
 // Predicts the cluster of peaks that a chemical formula gives in a mass spectrometer.
 
-part src/prediction_rules, src/ion_law
+part src/prediction_rules, src/ion_law, src/pasting_law
 
 import ./src/composition { Atom, Composition, number_in }
 import ./src/convolution { Line, arithmetic_broke }

@@ -98,3 +98,9 @@ proof fn count_is_positive(count: [u8]) {
 
   if count.size > 1 { count_is_positive(count[..count.size - 1]) }
 }
+
+pub spec fn is_blank(byte: u8) -> Bool { byte is ' ' | '\t' | '\r' | '\n' }
+
+pub proof fn formula_has_no_blank(text: [u8]) {
+  claim if is_well_formed(text) { not text.any(is_blank) }
+}

@@ -157,3 +157,33 @@ spec fn is_countable(term: Term) -> Bool {
     and are_positive(term.atoms)
     and has_some(term.atoms)
 }
+
+pub proof fn ion_has_no_blank(ion: Ion, text: [u8], molecule: Composition, elements: [Element]) {
+  require is_made_by(ion, text, molecule, elements)
+  claim not text.any(formula.is_blank)
+
+  prove every recipe: Recipe {
+    if spells(recipe, text, molecule, elements) { not text.any(formula.is_blank) }
+  } by {
+    terms_have_no_blank(recipe.terms, recipe.terms.size, text, molecule, elements)
+  }
+}
+
+proof fn terms_have_no_blank(
+  terms: [Term],
+  size: Int,
+  text: [u8],
+  molecule: Composition,
+  elements: [Element],
+) {
+  require are_terms_of(terms, text, molecule, elements) and 0 < size <= terms.size
+  claim terms[size - 1].end <= text.size
+    and every at in 0..terms[size - 1].end { not formula.is_blank(text[at]) }
+  decreases size
+
+  if size > 1 {
+    term = terms[size - 1]
+    terms_have_no_blank(terms, size - 1, text, molecule, elements)
+    formula.formula_has_no_blank(text[count_end(text, term.start + 1)..term.end])
+  }
+}

@@ -2,7 +2,7 @@
 
 part pasting_rules
 
-import ./formula { Mistake }
+import ./formula { Mistake, is_blank }
 
 const blanks = ascii_set(" \t\r\n")
 const spaces = ascii_set(" ")

@@ -2,8 +2,6 @@
 
 part of pasting
 
-pub spec fn is_blank(byte: u8) -> Bool { byte is ' ' | '\t' | '\r' | '\n' }
-
 spec fn is_in_margin(text: [u8], at: Int) -> Bool {
   require 0 <= at < text.size
 
@@ -70,4 +68,50 @@ proof fn margin_adds_nothing(text: [u8], start: Int, end: Int) {
   decreases end
 
   if start < end { margin_adds_nothing(text, start, end - 1) }
+}
+
+pub spec fn without_blanks(text: [u8]) -> [u8] { text.filter(byte => not is_blank(byte)) }
+
+pub proof fn only_blanks_are_dropped(text: [u8], size: Int) {
+  require 0 <= size <= text.size
+  claim if not kept(text, size).any(is_blank) { kept(text, size) == without_blanks(text[..size]) }
+  decreases size
+
+  if size > 0 { only_blanks_are_dropped(text, size - 1) }
+}
+
+// Whether only spaces part two digits, or a letter and a small letter.
+pub spec fn has_split_word(text: [u8]) -> Bool {
+  any end in 0..text.size {
+    any start in 1..end { is_split_at(text, start, end) }
+  }
+}
+
+spec fn is_split_at(text: [u8], start: Int, end: Int) -> Bool {
+  0 < start < end < text.size
+    and (every at in start..end { text[at] == ' ' })
+    and ((text[start - 1] is '0'..='9' and text[end] is '0'..='9')
+      or (text[start - 1] is 'A'..='Z' | 'a'..='z' and text[end] is 'a'..='z'))
+}
+
+pub proof fn split_word_keeps_a_blank(text: [u8]) {
+  claim if has_split_word(text) { all_kept(text).any(is_blank) }
+
+  kept_blank_stays(text, text.size)
+  prove every end in 0..text.size {
+    every start in 1..end {
+      if is_split_at(text, start, end) { is_kept(text, start) }
+    }
+  }
+}
+
+proof fn kept_blank_stays(text: [u8], size: Int) {
+  require 0 <= size <= text.size
+  claim every at in 0..size {
+    if is_kept(text, at) and is_blank(text[at]) { kept(text, size).any(is_blank) }
+  }
+
+  decreases size
+
+  if size > 0 { kept_blank_stays(text, size - 1) }
 }
