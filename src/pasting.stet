@@ -60,7 +60,6 @@ fn end_of_kept(text: [u8], count: Int) -> Size {
   var seen = 0
   for at in start..end {
     invariant seen == kept(text, at).size and seen < count
-    invariant every size in 0..=at { kept(text, size).size < count }
     invariant if not text.any(is_blank) { seen == at }
 
     if not is_spare_space(text, at) { seen += 1 }

@@ -42,7 +42,7 @@ pub proof fn spaces_join_nothing(
 
   accepted_text_keeps_no_blank(formula, ion, elements, settings)
   pasting.split_word_keeps_a_blank(formula)
-  pasting.split_word_keeps_a_blank(ion)
+  pasting.split_word_keeps_a_blank(ion)  // An ion goes the same way.
 }
 
 proof fn accepted_text_keeps_no_blank(

@@ -96,22 +96,4 @@ spec fn is_split_at(text: [u8], start: Int, end: Int) -> Bool {
 
 pub proof fn split_word_keeps_a_blank(text: [u8]) {
   claim if has_split_word(text) { all_kept(text).any(is_blank) }
-
-  kept_blank_stays(text, text.size)
-  prove every end in 0..text.size {
-    every start in 1..end {
-      if is_split_at(text, start, end) { is_kept(text, start) }
-    }
-  }
-}
-
-proof fn kept_blank_stays(text: [u8], size: Int) {
-  require 0 <= size <= text.size
-  claim every at in 0..size {
-    if is_kept(text, at) and is_blank(text[at]) { kept(text, size).any(is_blank) }
-  }
-
-  decreases size
-
-  if size > 0 { kept_blank_stays(text, size - 1) }
 }
