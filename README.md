@@ -19,6 +19,10 @@ out/peaks CHCl3 1 2000 0.02    # formula, charge, resolution, cutoff
        discarded   1.0813e-02
 ```
 An ion can go in place of the charge, as in `out/peaks '[13C:99%]6H12O6' '[M-H]-' 5000 0.001`.
+Either can be pasted with its spaces:
+```sh
+out/peaks 'C8 H10 N4 O2' '[M + H]+' 5000 0.001    # the same peaks as C8H10N4O2 as [M+H]+
+```
 
 ## Call it
 out/isotopes.h documents each field. Build this as peaks.c is built above.
@@ -60,7 +64,15 @@ your job, as above: a very high resolution with a cutoff near 0 can take many gi
 out aborts the process unless the call is inside `isotopes_TRY`.
 
 - **The formula** has symbols, labels, counts and parentheses to any depth, as in `((CH3)3C)2O`.
-  Anything else is an error that gives the bytes to underline.
+  Anything else but spaces is an error that gives the bytes to underline.
+- **Spaces** are ignored in the formula and the ion, so pass the text just as it was pasted. Tabs,
+  carriage returns and line feeds are ignored only before or after the whole text, and a no-break or
+  thin space never is. A text with nothing else in it is empty. A space is still an error where
+  ignoring it would be a guess:
+  - between two digits, since `CuSO4 5H2O` doesn't have 45 oxygens
+  - between a letter and a small letter, since `C o` may not be cobalt
+  - between a symbol, label or group and a count that touches the next one, as in `NaCl 2H2O` or
+    `H 2O`. But `H 2 O` is `H2O`, and so `NaCl 2 H2O` is `NaCl2H2O`.
 - **A label** goes wherever a symbol does. `[13C]` is the one isotope of C in your table whose mass
   rounds to 13, with a half rounding up, even if its abundance there is 0. `[13C:99.5%]` is that isotope
   99.5% of the time, for each atom independently, and the rest is shared among the other isotopes in
@@ -68,13 +80,14 @@ out aborts the process unless the call is inside `isotopes_TRY`.
   0 and at most 100, or if no other isotope has any abundance to take the rest.
 - **An ion** is a second text, for `isotopes_predict_ion(formula, ion, table, &settings)`. In
   `[2M+Na-2H2O]3+`, M is the formula, each count multiplies the molecule or the whole term after it,
-  and `3+` is the charge, which the terms needn't explain. There are no spaces or abbreviations. The
+  and `3+` is the charge, which the terms needn't explain. There are no abbreviations. The
   charge setting has to be 0 or the ion's. All gains come first, and then the losses from the left. A
   loss takes only what it names, so `-H` never takes a `[2H]`, and `-[13C]` takes a `[13C:100%]` but
   never a `[13C:99%]`. The first loss that lacks its atoms is an error, and so is an ion with none left.
-- **An error** is a `bad_formula` or a `bad_ion`, whose bytes are in that text, or else is about the
-  table, the settings or the work. A misspelled ion or label points to the first character that can't
-  belong, or has size 0 and points to the end if it stops short.
+- **An error** is a `bad_formula` or a `bad_ion`, whose bytes are in that text as it was pasted, or
+  else is about the table, the settings or the work. A misspelled ion or label points to the first
+  character that can't belong. If it stops short, it has size 0 and points to the end, before any
+  spaces or line breaks there.
 - **The charge** gives m/z = (mass − charge × the electron's mass) / |charge|. It adds no protons, so
   write those in the formula, or use an ion. With 0, you get neutral masses.
 - **The resolution** R is m/Δm, where Δm is a peak's width at half height, and is the same at every
@@ -104,6 +117,10 @@ out aborts the process unless the call is inside `isotopes_TRY`.
 
 ## What's proved, and what's tested
 **Proved, for every input:**
+- **Pasted text.** Just the spaces, tabs and line breaks that are described above are ignored, and the
+  rules below are about the text that's left. An error covers the same characters in the text as it was
+  pasted. Whenever pasted text has peaks, the same text with no spaces, tabs or line breaks has the same
+  ones, to the last bit. No text has peaks if spaces part two digits, or a letter and a small letter.
 - **Mistakes.** A formula is refused exactly when it breaks the grammar, names an element that the
   table lacks, has a label that's an error as above, or has over 2^63 − 1 atoms of an element. The error
   gives the exact bytes of the first mistake that's met from the left. An unclosed group is met at the
@@ -152,8 +169,8 @@ running out of memory does. tests/accuracy.tests tries numbers from all over the
 | Tests | What they compare a prediction with |
 |-|-|
 | tests/accuracy.tests | Every choice of isotopes for small molecules, and exact binomials for very large ones, with labels and without |
-| tests/ion_model.tests | The same atoms counted by hand, and the grammar a byte at a time |
-| tests/ion_examples.tests | The owner's figures for ions and labels |
+| tests/ion_model.tests | The same atoms counted by hand, the grammar a byte at a time, and the same text without its spaces |
+| tests/ion_examples.tests | The owner's figures for ions, labels and pasted text |
 | tests/fine_structure.tests | Every line of small real molecules, at resolutions that partly merge them |
 | tests/cutoffs.tests | The same molecule at a lower cutoff, with real and made-up elements |
 | tests/humps.tests | Drawn humps of many shapes, proteins and pairs of humps |
@@ -164,10 +181,11 @@ running out of memory does. tests/accuracy.tests tries numbers from all over the
 | File | What it does |
 |-|-|
 | isotopes.stet | What C calls, and how the cutoff sets the allowance for pruning |
+| src/pasting.stet | Takes the spaces out of pasted text, and finds an error's place in it |
 | src/formula.stet, src/ions.stet | Read the formula and the ion |
 | src/labels.stet, src/composition.stet | Work out what a label means, and count atoms by their kind |
 | src/elements.stet | Checks the table |
 | src/distribution.stet, src/convolution.stet | Combine the distributions, and prune them |
 | src/merging.stet | Merges what the instrument can't separate |
-| src/*_rules.stet, src/formula_lemmas.stet, src/ion_law.stet | The terms that the claims use, and their lemmas. None of it is built |
+| src/*_rules.stet, src/formula_lemmas.stet, src/*_law.stet | The terms that the claims use, and their lemmas. None of it is built |
 | hosts/c/ | The small caller, and the C tests with made-up elements |

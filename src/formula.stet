@@ -29,8 +29,9 @@ pub table MistakeKind  | message: Str {
   no_atoms_left        | "this ion has no atoms left"
 }
 
-// What's wrong with a formula or an ion, and the bytes to underline, counting from 0. All that
-// comes before them is ASCII, so `start` counts characters too. If it stops short, `size` is 0.
+// What's wrong with a formula or an ion, and the bytes to underline, counting from 0 in the text
+// that was passed, with its spaces. All that comes before them is ASCII, so `start` counts
+// characters too. If it stops short, `size` is 0.
 pub data Mistake { kind: MistakeKind, start: Int, size: Int }
 
 // A parenthesis that's still open, and the atoms that came before it at its own depth.
