@@ -116,6 +116,11 @@ out aborts the process unless the call is inside `isotopes_TRY`.
   text, which is only slow if thousands of different labels are inside thousands of parentheses.
 
 ## What's proved, and what's tested
+The library reads your text, works out the molecule's *lines* (each is a mass and its probability),
+and merges those into peaks. The proofs cover much of the reading and the merging. Working out the
+lines and pruning them is only tested, so it isn't proved that a peak has the true position or height,
+or that pruning never loses a peak that reaches your cutoff.
+
 **Proved, for every input:**
 - **Pasted text.** Just the spaces, tabs and line breaks that are described above are ignored, and the
   rules below are about the text that's left. An error covers the same characters in the text as it was
@@ -129,16 +134,16 @@ out aborts the process unless the call is inside `isotopes_TRY`.
 - **Counts.** The atoms of each element and of each label are counted exactly, through any depth of
   groups.
 - **Ions.** An ion that's accepted follows the grammar, and has the charge that's written. Its atoms are
-  exactly its gains less its losses, and no loss takes an atom that isn't there. A loss that's blamed
-  is the first that lacks its atoms, and the ion has no misspelling. Every error in an ion points
-  inside it, or to its end.
+  exactly its gains less its losses, and no loss takes an atom that isn't there. If an ion is refused
+  for missing atoms, it's spelled right, and the error points to the first loss that lacks them. Every
+  error in an ion points inside it, or to its end.
 - **An ion's peaks** are, to the last bit, those of any formula that has the same atoms, with the ion's
   charge, whenever both are accepted.
-- **The table and the settings.** A mass, abundance, total, resolution, cutoff or work limit that's
-  out of range is refused, as is a repeated symbol or a charge setting that's neither 0 nor the ion's,
-  and none is blamed falsely. Of the table, that covers the elements that the formula or the ion
-  names. The order is formula, ion, table, settings, and then too much work. With no work limit,
-  nothing is refused as too much work.
+- **The table and the settings.** A mass, abundance, total of abundances, resolution, cutoff or work
+  limit that's out of range is refused. So is a repeated symbol, or a charge setting that's neither 0
+  nor the ion's. None of these is blamed falsely. Only the elements that the formula or the ion names
+  are checked. A problem in the formula is reported first, then one in the ion, the table or the
+  settings, and then too much work. With no work limit, nothing is refused as too much work.
 - **Merging.** Every line that was worked out goes into just one peak. A peak has the total probability
   of a run of neighboring lines, and is at their weighted center, as doubles work those out. Every m/z
   is positive, and no two neighboring peaks that you get are too close.
@@ -146,21 +151,24 @@ out aborts the process unless the call is inside `isotopes_TRY`.
   close to one another, there's one peak. These two take it that the lines are finite and in order,
   which is only tested.
 - **"Too close"** means under m/R apart, to within 2e-14 of m, for m/z from 1e-20 to 1e20.
-- **The cutoff.** You get every merged peak that reaches it, and none that's short by more than two
-  parts in a million. Heights are relative to the tallest merged peak. `discarded` is the sum of the
-  other peaks and of what pruning reported.
-- **No crash or hang.** All three calls always end, though that may take very long. No index is out of
-  range, and no integer overflows. Only the four checks below, or running out of memory, can stop one.
+- **The cutoff.** Of the peaks that merging makes, you get every one that reaches the cutoff, and none
+  that's short by more than two parts in a million. Heights are relative to the tallest. `discarded` is
+  the sum of the other peaks and of what pruning reported.
+- **No crash or hang.** `predict`, `predict_ion` and `describe` always end, though that may take very
+  long. No index is out of range, and no integer overflows. Only the four checks below, or running out
+  of memory, can stop a call.
 
 **Checked at run time:** that a bin has a width, that a sum falls in the window that starts at it, that
-pruning leaves a line, and that only a positive charge is blamed for leaving no mass. Only a bug in the library should make one fail, which stops the call as
-running out of memory does. tests/accuracy.tests tries numbers from all over their ranges.
+pruning leaves a line, and that only a positive charge is blamed for leaving no mass. Only a bug in the
+library should make one fail, which stops the call as running out of memory does. tests/accuracy.tests
+tries numbers from all over their ranges.
 
 **Only tested:**
 - That the lines are the molecule's true ones. That includes scaling the abundances, sharing out a
   label's figure, the charge, the blur, that pruning loses no peak that matters, and that the
   probabilities and `discarded` add up to 1, with labels or without.
-- Just where a misspelled ion is blamed, and that an ion that's spelled right is never called misspelled.
+- That a good ion is accepted. For a misspelling, an unknown element or a bad label in an ion, which
+  error you get and just where it points.
 - Where the valleys are in a row of lines with no empty gap. So it's only tested that a hump is one
   peak, that a valley parts two, and that faint lines don't join two.
 - That the cutoff doesn't change how peaks are grouped.
