@@ -214,3 +214,26 @@ test "a space is refused where ignoring it would be a guess" {
   expect blamed("Xx C1 2", none) == "formula unknown_element 0 2"
   expect blamed("C1 2 Xx", none) == "formula unexpected_character 2 1"
 }
+
+test "a text that writes its counts both ways is refused" {
+  expect blamed("NaCl 2 H2O", none) == "formula unexpected_character 4 1"
+  expect blamed("C17H19NO3 HCl 3 H2O", none) == "formula unexpected_character 13 1"
+  expect blamed("C10H15NO 2 HCl", none) == "formula unexpected_character 8 1"
+  expect blamed("C8 H 10", none) == "formula unexpected_character 4 1"
+  expect blamed("(CH3) 2 CO", none) == "formula unexpected_character 5 1"
+  expect blamed("Qq NaCl 2 H2O", none) == "formula unknown_element 0 2"
+  expect blamed("CH4", "[M + NaCl 2 H2O]+") == "ion unexpected_character 9 1"
+}
+
+test "a text that writes its counts one way is accepted" {
+  expect is_at(cluster("C 8 H 10 N 4 O 2", "[M+H]+").peaks[0], 195.08765, 0.89872)
+  expect is_at(cluster("[13C] 6 H 12 O 6").peaks[0], 186.08352, 0.98415)
+  expect is_at(cluster("Na Cl (H2O)2").peaks[0], 93.97975, 0.75358)
+  expect is_at(cluster("NaCl 2 HCl").peaks[0], 128.90415, 0.43478)
+}
+
+test "the formula and the ion may each write their counts their own way" {
+  (formula, ion) =
+    each(("C8H10N4O2", "[M + H 2 O + 2 H]2+"), ("C 8 H 10 N 4 O 2", "[M + H2O + 2 H] 2+"))
+  expect is_at(cluster(formula, ion).peaks[0], 107.05275, 0.89623)
+}
