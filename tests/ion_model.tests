@@ -269,3 +269,73 @@ test "pasted text has the same peaks, or the same mistake in the same characters
     expect predict(pasted_formula, natural, settings) == predict(formula, natural, settings)
   }
 }
+
+// Text that's drawn a piece at a time, so it's known which of its numbers are counts, and how each
+// is written. `first_gap` is where a count is first set apart from its symbol, label or group.
+data Spaced { text: Text = "", has_touching_count: Bool = false, first_gap: Int? = none }
+
+fn Spaced.add(edit self, edit rng: random.Rng, pieces: [Str]) {
+  for piece in pieces { @text.add(" ".repeat(rng.below(3)) + piece) }
+}
+
+fn Spaced.add_formula(edit self, edit rng: random.Rng, depth: Int = 0) {
+  for _ in 0..=rng.below(2) {
+    match rng.below(if depth < 2 { 5 } else { 4 }) {
+      0 => @add(edit rng, ["H"])
+      1 => @add(edit rng, ["Cl"])
+      2 => @add(edit rng, ["[", "37", "Cl", "]"])
+      3 => @add(edit rng, ["[", "13", "C", ":", "99", ".", "5", "%", "]"])
+      else => {
+        @add(edit rng, ["("])
+        @add_formula(edit rng, depth + 1)
+        @add(edit rng, [")"])
+      }
+    }
+
+    match rng.below(4) {
+      0 => {
+        @has_touching_count = true
+        @text.add("{1 + rng.below(12)}")
+      }
+      1 => {
+        @first_gap = @first_gap else @text.size
+        @text.add(" ".repeat(1 + rng.below(2)) + "{1 + rng.below(12)} ")
+      }
+      else => {}
+    }
+  }
+}
+
+fn Spaced.mistake(self) -> Mistake? {
+  if not @has_touching_count { return none }
+  Mistake { kind: :unexpected_character, start: try @first_gap, size: 1 }
+}
+
+test "spaces are refused just where a text writes its counts both ways" (seed: u64) {
+  var rng = random.new(seed)
+  settings = Settings { charge: 0, resolution: 100.0, cutoff: 0.01 }
+  for _ in 0..10 {
+    var molecule = Spaced {}, ion = Spaced {}
+    molecule.add_formula(edit rng)
+    ion.add(edit rng, ["[", written(1 + rng.below(2)), "M"])
+    for _ in 0..rng.below(3) {
+      ion.add(edit rng, ["+", written(1 + rng.below(2))])
+      ion.add_formula(edit rng)
+    }
+
+    ion.add(edit rng, ["]", written(1 + rng.below(2)), "-"])
+
+    if molecule.mistake() is some(expected) {
+      expect predict(molecule.text, natural, settings) fails :bad_formula(found)
+        and found == expected
+      expect predict_ion(molecule.text, ion.text, natural, settings) fails :bad_formula(found)
+        and found == expected
+    } else if ion.mistake() is some(expected) {
+      expect predict_ion(molecule.text, ion.text, natural, settings) fails :bad_ion(found)
+        and found == expected
+    } else {
+      expect predict_ion(molecule.text, ion.text, natural, settings)
+        == predict_ion(molecule.text.replace(" ", ""), ion.text.replace(" ", ""), natural, settings)
+    }
+  }
+}
