@@ -1,12 +1,7 @@
 # Notes
 
 ## Open questions
-1. Should every space be ignored, even where that takes a guess? Without its space, the hydrate
-   `CuSO4 5H2O` has 45 oxygens, `NaCl 2H2O` has two chlorines, and `C o` is cobalt. Rule 5 forbids a
-   guess, so today those three kinds of space are still errors, as under "Other rules". That refuses
-   `H 2O` too, which looks just like `KF 2H2O`. The alternative is to ignore them, and give those peaks.
-2. Is a count with a space on both sides a guess too? Today it isn't, so that `C 8 H 10` works. But
-   then `NaCl 2 H2O` is `NaCl2H2O`. The alternative is to refuse a space between a term and its count.
+None.
 
 ## Rules that must always hold
 1. I never lose a peak that reaches my cutoff, however large the molecule is, with labels or without. A
@@ -22,6 +17,7 @@
 7. An ion gives exactly the peaks of its atoms written out as one formula with its charge.
 8. A loss never takes an atom that isn't there.
 9. When I get peaks for pasted text, they're exactly the peaks of that text without its spaces.
+10. Text that writes its counts both ways gets an error that points to the spot, and never peaks.
 
 ## Other rules
 - Of two peaks, the lighter one's mass sets the width m/R. So R = 100 just separates 100 from 101.
@@ -45,6 +41,8 @@
   but only before or after the whole text. A text with nothing else in it is empty.
 - Spaces are still an error between two digits (`C1 2`), between a letter and a small letter (`C o`), and
   between a symbol, label or group and a count that touches the next one (`NaCl 2H2O`). The first is blamed.
+- In text that's misspelled too, a number is only a count if it follows a symbol, a label or a `)`. So
+  `C 8 h10` and `K 4 [Fe]2` are blamed at the `h` and the `[`, but `C 8 Qq2` at its first space.
 - An error counts the bytes of the text as I pasted it, and covers the ignored spaces inside it, but none
   around it. A text that stops short is blamed just after its last character that isn't ignored, and an
   empty one at byte 0.

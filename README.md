@@ -72,7 +72,14 @@ out aborts the process unless the call is inside `isotopes_TRY`.
   - between two digits, since `CuSO4 5H2O` doesn't have 45 oxygens
   - between a letter and a small letter, since `C o` may not be cobalt
   - between a symbol, label or group and a count that touches the next one, as in `NaCl 2H2O` or
-    `H 2O`. But `H 2 O` is `H2O`, and so `NaCl 2 H2O` is `NaCl2H2O`.
+    `H 2O`
+  - between a symbol, label or group and its count, if another count in that text touches its own.
+    So `C8 H10` and `C 8 H 10` are accepted, but `NaCl 2 H2O`, `C8 H 10` and `(CH3) 2 CO` aren't. The
+    formula and the ion are each judged alone. A label's own numbers, an ion's charge, and the number
+    before `M` or before a term play no part.
+
+  That last rule has a limit: **`NaCl 2 HCl` is still `NaCl2HCl`,** since no count in it touches. Write
+  a salt or a hydrate with a group, as in `NaCl (HCl)2`.
 - **A label** goes wherever a symbol does. `[13C]` is the one isotope of C in your table whose mass
   rounds to 13, with a half rounding up, even if its abundance there is 0. `[13C:99.5%]` is that isotope
   99.5% of the time, for each atom independently, and the rest is shared among the other isotopes in

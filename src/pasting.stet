@@ -19,13 +19,14 @@ pub fn tidy(text: [u8]) -> List<u8> {
   (start, end) = inner_part(text)
   proof margin_adds_nothing(text, 0, start)
   proof margin_adds_nothing(text, end, text.size)
+  odd_gap = find_odd_gap(text)
   var tidied = List<u8>()
   tidied.reserve(end - start)
   for at in start..end {
     invariant tidied == kept(text, at)
     invariant if not text.any(is_blank) { tidied == text[..at] }
 
-    if not is_spare_space(text, at) { tidied.push(text[at]) }
+    if odd_gap == at or not is_spare_space(text, at) { tidied.push(text[at]) }
   }
 
   tidied
@@ -57,12 +58,13 @@ fn end_of_kept(text: [u8], count: Int) -> Size {
   (start, end) = inner_part(text)
   proof margin_adds_nothing(text, 0, start)
   proof margin_adds_nothing(text, end, text.size)
+  odd_gap = find_odd_gap(text)
   var seen = 0
   for at in start..end {
     invariant seen == kept(text, at).size and seen < count
     invariant if not text.any(is_blank) { seen == at }
 
-    if not is_spare_space(text, at) { seen += 1 }
+    if odd_gap == at or not is_spare_space(text, at) { seen += 1 }
     if seen == count { return at + 1 }
   }
 
@@ -102,4 +104,46 @@ fn is_guess_to_join(before: u8, text: [u8], at: Size) -> Bool {
         and text.get(text.skip(next, digits)) is some('A'..='Z' | '(' | '['))
     else => false
   }
+}
+
+// Returns the first gap between a symbol, label or group and its count, if another count touches
+// its own. The 2 in NaCl 2 H2O can't be taken for the chlorine's, though the 8 in C 8 H 10 is.
+fn find_odd_gap(text: [u8]) -> Size? {
+  claim every at in 0..text.size { (result == at) == is_odd_gap(text, at) }
+
+  var last = LastRead.other, first_gap: Size? = none, does_any_touch = false
+  for at, byte in text {
+    invariant last == last_read(text, at)
+    invariant does_any_touch == any i in 0..at { is_touching_count(text, i) }
+    invariant if first_gap is some(gap) { gap < at and is_gap_before_count(text, gap) }
+    invariant every i in 0..(first_gap else at) { not is_gap_before_count(text, i) }
+
+    if last is :symbol | :label_or_group
+        and text[at - 1] != ' '
+        and text.get(text.skip(at, spaces)) is some('0'..='9') {
+      if byte != ' ' { does_any_touch = true } else if first_gap is none { first_gap = at }
+    }
+
+    last = after(last, byte)
+  }
+
+  if does_any_touch { first_gap } else { none }
+}
+
+// Just enough of the grammar to tell a count from a label's own numbers, and from an ion's. An ion
+// such as [2M+H]+ starts as a label does, up to its first sign.
+type LastRead = symbol | label_or_group | bracket | part_of_label | other
+
+table after(last: LastRead, byte: u8) -> LastRead {
+  _              | ' '        => last
+  _              | '['        => :bracket
+  :bracket       | 'M'        => :other
+  :bracket       | '0'..='9'  => :part_of_label
+  :part_of_label | '+' or '-' => :other
+  :part_of_label | ']'        => :label_or_group
+  :part_of_label | _          => :part_of_label
+  _              | ')'        => :label_or_group
+  _              | 'A'..='Z'  => :symbol
+  :symbol        | 'a'..='z'  => :symbol
+  _              | _          => :other
 }

@@ -29,10 +29,37 @@ spec fn is_leading_count(text: [u8], at: Int) -> Bool {
   at < end < text.size and text[end] is 'A'..='Z' | '(' | '['
 }
 
+spec fn last_read(text: [u8], size: Int) -> LastRead {
+  require 0 <= size <= text.size
+
+  if size == 0 { :other } else { after(last_read(text, size - 1), text[size - 1]) }
+}
+
+// Whether a symbol, label or group ends just before `at`.
+spec fn is_term_end(text: [u8], at: Int) -> Bool {
+  0 < at < text.size and text[at - 1] != ' ' and last_read(text, at) is :symbol | :label_or_group
+}
+
+spec fn is_touching_count(text: [u8], at: Int) -> Bool {
+  is_term_end(text, at) and text[at] is '0'..='9'
+}
+
+spec fn is_gap_before_count(text: [u8], at: Int) -> Bool {
+  is_term_end(text, at) and text[at] == ' ' and text.get(text.skip(at, spaces)) is some('0'..='9')
+}
+
+// Whether this is the first gap before a count, in a text that also has a count with no gap.
+spec fn is_odd_gap(text: [u8], at: Int) -> Bool {
+  is_gap_before_count(text, at)
+    and (every i in 0..at { not is_gap_before_count(text, i) })
+    and any i in 0..text.size { is_touching_count(text, i) }
+}
+
 spec fn is_kept(text: [u8], at: Int) -> Bool {
   require 0 <= at < text.size
 
-  not is_in_margin(text, at) and (text[at] != ' ' or is_misleading(text, at))
+  not is_in_margin(text, at)
+    and (text[at] != ' ' or is_misleading(text, at) or is_odd_gap(text, at))
 }
 
 // What's kept of the first `size` bytes.

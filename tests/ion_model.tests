@@ -146,7 +146,7 @@ table after(seen: Seen, byte: u8) -> Seen? {
 fn first_misspelling(ion: [u8]) -> Int? {
   var seen = Seen.nothing, end = 0
   for at, byte in ion {
-    if byte == ' ' and not is_misleading_gap(seen, ion[at..].trim_start()) { continue }
+    if byte == ' ' and not is_misleading_gap(seen, ion, at) { continue }
     seen = after(seen, byte) else return if seen is :label_bracket { end - 1 } else { at }
     end = at + 1
   }
@@ -158,9 +158,12 @@ fn first_misspelling(ion: [u8]) -> Int? {
   }
 }
 
-// Whether spaces before `rest` split a number or a symbol, or set a count against the next term.
-fn is_misleading_gap(seen: Seen, rest: [u8]) -> Bool {
+// Whether the spaces from `at` split a number or a symbol, set a count against the next term, or
+// set one apart where another isn't.
+fn is_misleading_gap(seen: Seen, ion: [u8], at: Size) -> Bool {
+  rest = ion[at..].trim_start()
   next = rest.first() else return false
+  if seen is :symbol | :label and next.is_digit() and has_touching_count(ion) { return true }
   match seen {
     :copies | :times | :count | :charge | :mass_number | :whole | :decimals => next.is_digit()
     :m | :symbol | :label_symbol if next is 'a'..='z' => true
@@ -168,6 +171,26 @@ fn is_misleading_gap(seen: Seen, rest: [u8]) -> Bool {
       next.is_digit() and rest.first_where(byte => not byte.is_digit()) is some('A'..='Z' | '[')
     else => false
   }
+}
+
+// This looks back from each number, since the ion may be misspelled before it.
+fn has_touching_count(ion: [u8]) -> Bool {
+  for at in 1..ion.size {
+    if not ion[at].is_digit() or ion[at - 1] == ' ' { continue }
+    before = ion[..at].replace(" ", "")
+    if before.strip_suffix("]") is some(inside) and is_in_label(inside) { return true }
+    stem = before.trim_end_chars(ascii_set("lx"))
+    if stem.last() is some('A'..='Z') and not is_in_label(stem) and not stem.ends_with("[M") {
+      return true
+    }
+  }
+
+  false
+}
+
+fn is_in_label(before: [u8]) -> Bool {
+  mark = before.find_last_where(byte => byte is '[' | ']' | '+' | '-') else return false
+  before[mark] == '[' and before.get(mark + 1) is some('0'..='9')
 }
 
 // Adds, removes or replaces a byte or two of a correct ion.
