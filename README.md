@@ -132,7 +132,9 @@ or that pruning never loses a peak that reaches your cutoff.
 - **Pasted text.** Just the spaces, tabs and line breaks that are described above are ignored, and the
   rules below are about the text that's left. An error covers the same characters in the text as it was
   pasted. Whenever pasted text has peaks, the same text with no spaces, tabs or line breaks has the same
-  ones, to the last bit. No text has peaks if spaces part two digits, or a letter and a small letter.
+  ones, to the last bit. No text has peaks if spaces part two digits, or a letter and a small letter,
+  or if it writes its counts both ways. Which numbers are counts is only tested in an ion, and in text
+  that has another mistake.
 - **Mistakes.** A formula is refused exactly when it breaks the grammar, names an element that the
   table lacks, has a label that's an error as above, or has over 2^63 − 1 atoms of an element. The error
   gives the exact bytes of the first mistake that's met from the left. An unclosed group is met at the

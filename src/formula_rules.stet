@@ -3,7 +3,7 @@
 part of formula
 
 // Where a reader is in a label, by what it has just read. It's lost once the label is misspelled.
-type Place =
+pub type Place =
   | outside
   | bracket
   | mass_number
@@ -30,7 +30,7 @@ table place_after(before: Place, byte: u8) -> Place {
   _                        | _         => :lost
 }
 
-spec fn place(text: [u8], size: Int) -> Place {
+pub spec fn place(text: [u8], size: Int) -> Place {
   require 0 <= size <= text.size
 
   if size == 0 { :outside } else { place_after(place(text, size - 1), text[size - 1]) }

@@ -1,4 +1,4 @@
-// The proofs that spaces change no peak, and never join two numbers or two symbols into one.
+// The proofs that spaces change no peak, and are never ignored where that would be a guess.
 
 part of isotopes
 
@@ -43,6 +43,24 @@ pub proof fn spaces_join_nothing(
   accepted_text_keeps_no_blank(formula, ion, elements, settings)
   pasting.split_word_keeps_a_blank(formula)
   pasting.split_word_keeps_a_blank(ion)  // An ion goes the same way.
+}
+
+// Text such as NaCl 2 H2O never gets peaks.
+pub proof fn counts_are_written_one_way(
+  formula: [u8],
+  ion: [u8],
+  elements: [Element],
+  settings: Settings,
+) {
+  claim if predict(formula, elements, settings) returns _ { not pasting.is_mixed_formula(formula) }
+  claim if predict_ion(formula, ion, elements, settings) returns _ {
+    not pasting.is_mixed_formula(formula) and not pasting.has_mixed_counts(ion)
+  }
+
+  accepted_text_keeps_no_blank(formula, ion, elements, settings)
+  pasting.mixed_formula_has_mixed_counts(formula)
+  pasting.mixed_counts_keep_a_blank(formula)
+  pasting.mixed_counts_keep_a_blank(ion)
 }
 
 proof fn accepted_text_keeps_no_blank(
