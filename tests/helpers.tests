@@ -45,6 +45,34 @@ pub const natural: [Element; 8] = [
   },
 ]
 
+pub const metals: [Element; 4] = [
+  Element { symbol: "Cu", isotopes: [isotope(62.929598, 0.6915), isotope(64.92779, 0.3085)] },
+  Element { symbol: "Au", isotopes: [isotope(196.966569, 1.0)] },
+  Element {
+    symbol: "Pd",
+    isotopes: [
+      isotope(101.905602, 0.0102),
+      isotope(103.904031, 0.1114),
+      isotope(104.90508, 0.2233),
+      isotope(105.90348, 0.2733),
+      isotope(107.903892, 0.2646),
+      isotope(109.905172, 0.1172),
+    ],
+  },
+  Element {
+    symbol: "Mo",
+    isotopes: [
+      isotope(91.906808, 0.1453),
+      isotope(93.905085, 0.0915),
+      isotope(94.905839, 0.1584),
+      isotope(95.904676, 0.1667),
+      isotope(96.906018, 0.096),
+      isotope(97.905405, 0.2439),
+      isotope(99.907472, 0.0982),
+    ],
+  },
+]
+
 // Returns a number of atoms for each of the `natural` elements, with at most `max_lines` ways to
 // choose their isotopes.
 pub fn draw_counts(edit rng: random.Rng, max_lines: F64) -> List<Int> {
