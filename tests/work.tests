@@ -1,5 +1,6 @@
 // Lowering the resolution doesn't make a prediction much more work.
 
+import random
 import ../isotopes { Cluster, Settings, predict }
 import ../src/elements { Element, Isotope }
 import ./helpers { metals, natural }
@@ -41,4 +42,58 @@ test "so is a palladium cluster" {
 test "so is a molybdenum cluster" {
   set_time_limit(120s)
   expect cluster("Mo132O372C60H234", 4e5, 1_000_000_000).peaks.size == 163
+}
+
+fn is_within(work_limit: Int, formula: Str, resolution: F64, cutoff: F64) -> Bool {
+  _ = cluster(formula, resolution, work_limit, cutoff) catch problem {
+    expect problem == :too_much_work
+    return false
+  }
+
+  true
+}
+
+// Work is only measured between these. Under the first, where a bin's edge falls can matter more
+// than the resolution does.
+const least_work = 1000
+const most_work = 10_000_000
+
+// Goes up through the resolutions, and expects none to need under a third of a lower one's work.
+fn expect_steady_work(formula: Str, cutoff: F64) {
+  // Some lower resolution needed more than this.
+  var exceeded = 0, resolution = 10.0
+  while resolution < 1e9 {
+    if exceeded > 0 {
+      expect not is_within(exceeded / 3, formula, resolution, cutoff)
+    }
+
+    while exceeded < most_work {
+      next = max(exceeded * 5 / 4, least_work)
+      if is_within(next, formula, resolution, cutoff) { break }
+      exceeded = next
+    }
+
+    resolution *= 1.5
+  }
+}
+
+test "lowering the resolution never triples a metal's work" {
+  set_time_limit(120s)
+  expect_steady_work(each("Sn8", "Sn12", "Sn16", "Pd16", "Pd24", "Mo12", "Mo20"), each(0.01, 1e-12))
+}
+
+test "nor a small molecule's" {
+  expect_steady_work(each("C8H10N4O2", "C60Br24Cl6", "Cu2Au2Sn3C54H13"), each(0.01, 1e-12))
+}
+
+test "nor any other formula's" (seed: u64) {
+  set_time_limit(120s)
+  var rng = random.new(seed), formula = ""
+  elements = natural[..] + metals[..]
+  for _ in 0..=rng.below(3) {
+    symbol = elements[rng.below(elements.size)].symbol.utf8_lossy()
+    formula.add("{symbol}{1 + rng.below(2 << rng.below(8))}")
+  }
+
+  expect_steady_work(formula, [1.0, 0.01, 1e-6, 1e-12][rng.below(4)])
 }
