@@ -106,14 +106,14 @@ test "a charge that leaves only a rounding error of mass is refused" {
 }
 
 test "the work limit stops a prediction, and never changes one" {
-  // Squaring A takes 4 pairs, and joining the result to the molecule takes 3.
-  expect shown("A2", Settings { ..sharp, work_limit: 7 }) == shown("A2")
-  expect predict("A2", made_up, Settings { ..sharp, work_limit: 6 }) fails :too_much_work
+  // Squaring A takes 3 pairs, and joining the result to the molecule takes 3.
+  expect shown("A2", Settings { ..sharp, work_limit: 6 }) == shown("A2")
+  expect predict("A2", made_up, Settings { ..sharp, work_limit: 5 }) fails :too_much_work
 
   // Merging those three lines takes 3 more.
   blurred = Settings { ..sharp, resolution: 1.0 }
-  expect shown("A2", Settings { ..blurred, work_limit: 10 }) == "21:1 -0"
-  expect predict("A2", made_up, Settings { ..blurred, work_limit: 9 }) fails :too_much_work
+  expect shown("A2", Settings { ..blurred, work_limit: 9 }) == "21:1 -0"
+  expect predict("A2", made_up, Settings { ..blurred, work_limit: 8 }) fails :too_much_work
 
   endless = Settings { charge: 0, resolution: 1e12, cutoff: 0.0, work_limit: 1_000_000 }
   expect predict("A999999999999B999999999", made_up, endless) fails :too_much_work

@@ -20,19 +20,33 @@ type Cursor { row: Size, column: Size, next_mass: F64 }
 
 // Pairs each line of `a` with each of `b`. Sums that fall in the same bin become one line at their
 // weighted center, which is less than `bin_width` from each. All three lists are sorted by mass.
-//
-// The window jumps to the lightest sum that's left, so empty stretches cost neither time nor
-// memory, however narrow the bins are.
 pub fn convolve(a: [Line], b: [Line], bin_width: F64) -> List<Line> {
   claim never panics except [arithmetic_broke]
   claim terminates
 
+  (rows, columns) = if a.size <= b.size { (a, b) } else { (b, a) }
+  sums_of(rows, columns, bin_width, is_square: false)
+}
+
+// Convolves the lines with themselves, in half the time.
+pub fn square(lines: [Line], bin_width: F64) -> List<Line> {
+  claim never panics except [arithmetic_broke]
+  claim terminates
+
+  sums_of(lines, lines, bin_width, is_square: true)
+}
+
+// The window jumps to the lightest sum that's left, so empty stretches cost neither time nor
+// memory, however narrow the bins are.
+fn sums_of(rows: [Line], columns: [Line], bin_width: F64, is_square: Bool) -> List<Line> {
+  proved require rows.size <= columns.size
+
   if not bin_width > 0.0 { arithmetic_broke("a bin has no width") }
 
-  (rows, columns) = if a.size <= b.size { (a, b) } else { (b, a) }
   var cursors = Heap<Cursor>(), bins = List.filled(window_size, Bin {}), sums = List<Line>()
   for row, line in rows {
-    cursors.push(Cursor { row, column: 0, next_mass: line.mass + columns[0].mass }, is_lighter)
+    column = if is_square { row } else { 0 }
+    cursors.push(Cursor { row, column, next_mass: line.mass + columns[column].mass }, is_lighter)
   }
 
   while cursors.peek() is some(lightest) {
@@ -47,9 +61,13 @@ pub fn convolve(a: [Line], b: [Line], bin_width: F64) -> List<Line> {
       invariant pairs_left(cursors.items(), columns.size) + min(bins_used, 1) <= left_before
       decreases pairs_left(cursors.items(), columns.size)
 
+      // In a square, a line meets itself once, and then each heavier line for both of them.
       row = cursor.row
-      line = rows[row]
-      column = cursor.column + add_row(edit bins, window, line, columns[cursor.column..])
+      end = if is_square and cursor.column == row { row + 1 } else { columns.size }
+      times = if is_square and cursor.column > row { 2.0 } else { 1.0 }
+      line = Line { mass: rows[row].mass, probability: times * rows[row].probability }
+
+      column = cursor.column + add_row(edit bins, window, line, columns[cursor.column..end])
       last_bin = window.bin_of(line.mass + columns[column - 1].mass) else panic("it was just added")
       bins_used = max(bins_used, last_bin + 1)
       if columns.get(column) is some(next) {

@@ -60,3 +60,8 @@ test "wide bins keep the total and the mean" (first: Draws, second: Draws, width
   expect mean(sums).is_near(mean(a) + mean(b), 1e-9)
   expect sums.map(line => line.mass).is_sorted()
 }
+
+test "a square is the lines convolved with themselves" (draws: Draws) {
+  (all, bin_width) = (drawn_lines(draws), each(0.001, 1.0, 7.5))
+  expect square(all, bin_width) == convolve(all, all, bin_width)
+}

@@ -4,7 +4,7 @@
 // made of them. So no line is judged against the cutoff. Instead, the whole molecule gets one
 // allowance of error, which is shared out among the steps.
 
-import ./convolution { Line, convolve }
+import ./convolution { Line, convolve, square }
 import ./elements { Isotope }
 
 // All of a molecule's atoms of one element. The isotopes are those from `checked_isotopes`.
@@ -91,7 +91,7 @@ fn doubled(
 
   // That takes more steps, so it needs narrower bins, and the list grows as it goes.
   pairs_per_line = F64(count) * F64(atom.lines.size) * F64(count).sqrt() * growth_in_doubling
-  if pairs_per_line >= F64(piece.bulk()) { return combine(piece, piece, allowance, edit budget) }
+  if pairs_per_line >= F64(piece.bulk()) { return squared(piece, allowance, edit budget) }
 
   // The last step goes back to the usual bins, so that later steps get a list of the usual size.
   half = allowance.split(2)
@@ -113,15 +113,25 @@ fn combine(
 
   // This comes first, so that a step that's far too large fails without being started.
   budget.spend(i128(a.lines.size) * i128(b.lines.size))
+  finish_step(convolve(a.lines, b.lines, allowance.blur), a.pruned, b.pruned, allowance.loss)
+}
 
-  var lines = convolve(a.lines, b.lines, allowance.blur)
-  pruned_before = a.pruned + b.pruned - a.pruned * b.pruned
+fn squared(piece: Distribution, allowance: Allowance, edit budget: Budget) -> Distribution {
+  claim if old budget.pairs_left is none { succeeds and budget.pairs_left is none }
+
+  budget.spend(i128(piece.lines.size) * i128(piece.lines.size + 1) / 2)
+  finish_step(square(piece.lines, allowance.blur), piece.pruned, piece.pruned, allowance.loss)
+}
+
+// Prunes the sums of two distributions, given what had been pruned from each.
+fn finish_step(take lines: List<Line>, a_pruned: F64, b_pruned: F64, loss: F64) -> Distribution {
+  pruned_before = a_pruned + b_pruned - a_pruned * b_pruned
 
   // Squaring doubles the rounding error in the total too, so the total is put right at each step.
   scale = (1.0 - pruned_before) / total_probability(lines)
   for edit line in lines { line.probability *= scale }
 
-  pruned_now = prune(edit lines, allowance.loss)
+  pruned_now = prune(edit lines, loss)
   Distribution { lines, pruned: pruned_before + pruned_now }
 }
 
