@@ -6,6 +6,9 @@ pub data Line { mass: F64, probability: F64 }
 // The sums are collected in a window of this many bins, which is small enough to stay in the cache.
 const window_size = 4096
 
+// The window is emptied in blocks of bins, and a u64 has a bit for each block.
+const block_size = window_size / 64
+
 // `moment` is the total of each probability times its distance from the start of the window.
 // Both fields are multiplied by `bin_scale`.
 type Bin { probability: F64 = 0.0, moment: F64 = 0.0 }
@@ -54,11 +57,11 @@ fn sums_of(rows: [Line], columns: [Line], bin_width: F64, is_square: Bool) -> Li
 
     window = Window(lightest.next_mass, bin_width)
     spec left_before = pairs_left(cursors.items(), columns.size)
-    var bins_used = 0
+    var blocks_used: u64 = 0
     while cursors.peek() is some(cursor) and window.bin_of(cursor.next_mass) is not none {
       invariant every each in cursors.items() { each.is_at(rows, columns) }
-      invariant 0 <= bins_used <= bins.size == window_size
-      invariant pairs_left(cursors.items(), columns.size) + min(bins_used, 1) <= left_before
+      invariant bins.size == window_size
+      invariant pairs_left(cursors.items(), columns.size) + Int(blocks_used != 0) <= left_before
       decreases pairs_left(cursors.items(), columns.size)
 
       // In a square, a line meets itself once, and then each heavier line for both of them.
@@ -68,8 +71,7 @@ fn sums_of(rows: [Line], columns: [Line], bin_width: F64, is_square: Bool) -> Li
       line = Line { mass: rows[row].mass, probability: times * rows[row].probability }
 
       column = cursor.column + add_row(edit bins, window, line, columns[cursor.column..end])
-      last_bin = window.bin_of(line.mass + columns[column - 1].mass) else panic("it was just added")
-      bins_used = max(bins_used, last_bin + 1)
+      blocks_used |= window.blocks_of(line, columns[cursor.column..column])
       if columns.get(column) is some(next) {
         cursors.replace_first(Cursor { row, column, next_mass: line.mass + next.mass }, is_lighter)
       } else {
@@ -77,11 +79,14 @@ fn sums_of(rows: [Line], columns: [Line], bin_width: F64, is_square: Bool) -> Li
       }
     }
 
-    if bins_used == 0 {
+    if blocks_used == 0 {
       arithmetic_broke("a sum isn't in the window that starts at it")
     }
 
-    drain(edit bins[..bins_used], window, edit sums)
+    for block in 0..64 {
+      if ((blocks_used >> block) & 1) == 0 { continue }
+      drain(edit bins[block * block_size..(block + 1) * block_size], window, edit sums)
+    }
   }
 
   // The centers of neighboring bins are in order, unless rounding has swapped them.
@@ -123,14 +128,33 @@ fn Window.bin_of(self, mass: F64) -> Int? {
   if position < F64(window_size) { position.to_int_clamped(0, window_size - 1) } else { none }
 }
 
+// Returns a bit for each block that these sums may be in. Where they're far apart, looking through
+// all the bins between them would take far longer than adding them did.
+fn Window.blocks_of(self, line: Line, columns: [Line]) -> u64 {
+  require not columns.is_empty()
+  proved require every other in columns { @bin_of(line.mass + other.mass) is not none }
+
+  last = @block_of(line.mass + columns[columns.size - 1].mass)
+  if 2 * columns.size > last { return u64.max_value() >> (63 - last) }
+
+  var blocks: u64 = 0
+  for other in columns { blocks |= u64(1) << @block_of(line.mass + other.mass) }
+  blocks
+}
+
+fn Window.block_of(self, mass: F64) -> Int {
+  proved require @bin_of(mass) is not none
+  claim 0 <= result < 64
+  claim never panics
+
+  (@bin_of(mass) else panic("it was just added")) / block_size
+}
+
 // Pairs a line with as many of `columns` as give a sum in the window, and returns how many that is.
 fn add_row(edit bins: [Bin], window: Window, line: Line, columns: [Line]) -> Size {
   require bins.size == window_size
   claim result <= columns.size
-  claim if result > 0 {
-    window.bin_of(line.mass + columns[result - 1].mass) is not none
-  }
-
+  claim every other in columns[..result] { window.bin_of(line.mass + other.mass) is not none }
   claim if result < columns.size { window.bin_of(line.mass + columns[result].mass) is none }
 
   scaled = line.probability * bin_scale
