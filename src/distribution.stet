@@ -13,12 +13,16 @@ pub data Part { isotopes: List<Isotope>, count: Int } where count >= 1
 // The lines are sorted by mass. Their probabilities and `pruned` add up to 1.
 pub data Distribution { lines: List<Line>, pruned: F64 = 0.0 }
 
-// No cutoff prunes a line that's this likely.
+// No cutoff prunes a line that's this fraction of the likeliest one.
 const never_pruned = 1e-6
 
 // The size by which the steps are planned. Other steps would bin the lines differently, so it only
-// counts lines that are there at every cutoff.
-fn Distribution.bulk(self) -> Int { @lines.count(line => line.probability >= never_pruned) }
+// counts lines that are there at every cutoff. Narrower bins make every line fainter, so it goes by
+// the likeliest.
+fn Distribution.bulk(self) -> Int {
+  likeliest = @lines.max_by(line => line.probability) else return 0
+  @lines.count(line => line.probability >= never_pruned * likeliest.probability)
+}
 
 // `loss` is how much probability may be pruned. `blur` is how far binning may move a mass, in
 // daltons, as the root of the sum of the squares of the bins that it passes through.
@@ -71,15 +75,18 @@ fn of_part(part: Part, each_step: Allowance, edit budget: Budget) -> Distributio
   for bit in reverse 0..part.count.bit_width() - 1 {
     // This piece will be squared `bit` more times, and each squaring doubles its error.
     allowance = each_step.split(1 << bit)
-    piece = doubled(piece, part.count >> (bit + 1), atom, allowance, edit budget)
-    if ((part.count >> bit) & 1) == 1 { piece = combine(piece, atom, allowance, edit budget) }
+    piece = doubled(piece, part.count >> bit, atom, allowance, edit budget)
   }
 
   piece
 }
 
-// Returns the distribution of twice a piece's atoms. A few atoms of an element such as tin have so
-// many lines that it's quicker to add as many again, one at a time, than to square.
+// Returns the distribution of `count` atoms, from a piece that has half of them, rounded down. It
+// counts as two steps, and each has this allowance.
+//
+// An element such as tin can have so many lines that it's quicker to add the atoms one at a time
+// than to square. That needs narrower bins, which may make the list much longer or no longer at
+// all. A few atoms show which, so it starts to add them, and squares as soon as that looks quicker.
 fn doubled(
   piece: Distribution,
   count: Int,
@@ -89,19 +96,27 @@ fn doubled(
 ) -> Distribution {
   claim if old budget.pairs_left is none { succeeds and budget.pairs_left is none }
 
-  // That takes more steps, so it needs narrower bins, and the list grows as it goes.
-  pairs_per_line = F64(count) * F64(atom.lines.size) * F64(count).sqrt() * growth_in_doubling
-  if pairs_per_line >= F64(piece.bulk()) { return squared(piece, allowance, edit budget) }
-
-  // The last step goes back to the usual bins, so that later steps get a list of the usual size.
-  half = allowance.split(2)
+  added = count - count / 2
+  cost_of_squaring = F64(piece.bulk()).powi(2)
   var grown = copy piece
-  for _ in 1..count { grown = combine(grown, atom, half.split(count), edit budget) }
-  combine(grown, atom, half, edit budget)
+  for left in reverse 1..=added {
+    cost_of_adding = F64(left) * F64(atom.lines.size) * F64(grown.bulk()) * weight_of_adding
+    if cost_of_adding >= cost_of_squaring {
+      even = squared(piece, allowance, edit budget)
+      return if count % 2 == 0 { even } else { combine(even, atom, allowance, edit budget) }
+    }
+
+    // The last atom goes back to the usual bins, so that later steps get a list of the usual size.
+    grown =
+      combine(grown, atom, if left > 1 { allowance.split(added) } else { allowance }, edit budget)
+  }
+
+  grown
 }
 
-// This was found by timing, and only affects speed.
-const growth_in_doubling = 16.0
+// This was found by timing, and only affects speed. If it's too high, the work falls sharply at the
+// resolution where adding takes over from squaring, which tests/work.tests looks for.
+const weight_of_adding = 1.25
 
 fn combine(
   a: Distribution,

@@ -79,11 +79,26 @@ test "adding atoms one at a time agrees with squaring" {
   for _ in 1..5 { piece = combine(piece, atom, exact, edit budget) }
 
   // The piece is long enough that `doubled` doesn't square it.
-  squared = combine(piece, piece, exact, edit budget).lines
-  stepped = doubled(piece, 5, atom, exact, edit budget).lines
-  expect squared != stepped and squared.size == stepped.size
-  for i, line in squared {
+  count = each(10, 11)
+  var by_squaring = squared(piece, exact, edit budget)
+  if count == 11 { by_squaring = combine(by_squaring, atom, exact, edit budget) }
+  stepped = doubled(piece, count, atom, exact, edit budget).lines
+  expect by_squaring.lines != stepped and by_squaring.lines.size == stepped.size
+  for i, line in by_squaring.lines {
     expect stepped[i].mass.is_near(line.mass, 1e-7)
     expect stepped[i].probability.is_near(line.probability, line.probability * 1e-12)
   }
+}
+
+test "adding atoms one at a time stays within the allowance too" {
+  rows = List.filled_by(10, i => (100.0 + F64(i) + F64(i).sqrt() / 100.0, 0.1))
+  atom = unlimited([part(1, rows)], exact).lines
+  (count, blur) = (each(12, 23), each(0.002, 0.01))
+  whole = unlimited([part(count, rows)], Allowance { loss: 1e-4, blur })
+  expect whole.pruned <= 1e-4
+  expect (total_probability(whole.lines) + whole.pruned).is_near(1.0, 1e-13)
+
+  unpruned = unlimited([part(count, rows)], Allowance { loss: 0.0, blur }).lines
+  expect mean(unpruned).is_near(F64(count) * mean(atom), 1e-8)
+  expect -1e-8 <= F64(count) * variance(atom) - variance(unpruned) <= blur * blur / 4.0
 }
