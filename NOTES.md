@@ -56,7 +56,8 @@ None.
 - An element's abundances have to add up to 1 within 0.001, and are then scaled to exactly 1.
   Percentages are refused, and so is a symbol that's listed twice.
 - Masses are from 1e-100 to 1e100, and the resolution from 1 to 1e12, so that doubles can hold the work.
-- The work limit counts each pair of lines that's combined, and each pair that's too close to separate.
+- The work limit counts each pair of lines that's combined, and one for every 32 pairs that are too
+  close to separate.
 - A charge that would leave the lightest ion with no mass, even by rounding, is refused.
   That's an error in the settings, even if the charge is the ion's.
 - A label's mass number and figure may begin with 0. Figures are compared exactly, however long they are.

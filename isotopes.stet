@@ -30,9 +30,9 @@ pub data Settings {
   // of the tallest.
   cutoff: F64,
 
-  // The most pairs of lines to combine or merge before giving up, or 0 for no limit. It never
-  // changes an answer. At a real instrument's resolution, a billion pairs take about ten seconds.
-  // It doesn't limit memory, which a heap's `limit` does.
+  // The most pairs of lines to combine before giving up, or 0 for no limit. In merging, 32 pairs
+  // count as one. It never changes an answer. At a real instrument's resolution, a billion pairs
+  // take about ten seconds. It doesn't limit memory, which a heap's `limit` does.
   work_limit: Int = 0,
 }
 
@@ -215,7 +215,7 @@ fn lines_of(parts: [Part], settings: Settings) -> Distribution fails Problem {
   if not whole.lines.all(line => line.mass > 0.0) { fail no_mass_left(settings.charge) }
 
   // Merging is paid for before it starts.
-  budget.spend(merging.overlapping_pairs(whole.lines, instrument)) catch _ { fail :too_much_work }
+  budget.spend(merging.work_of(whole.lines, instrument)) catch _ { fail :too_much_work }
   whole
 }
 

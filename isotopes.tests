@@ -110,10 +110,10 @@ test "the work limit stops a prediction, and never changes one" {
   expect shown("A2", Settings { ..sharp, work_limit: 6 }) == shown("A2")
   expect predict("A2", made_up, Settings { ..sharp, work_limit: 5 }) fails :too_much_work
 
-  // Merging those three lines takes 3 more.
+  // Merging those three lines takes 3 pairs, which count as one more.
   blurred = Settings { ..sharp, resolution: 1.0 }
-  expect shown("A2", Settings { ..blurred, work_limit: 9 }) == "21:1 -0"
-  expect predict("A2", made_up, Settings { ..blurred, work_limit: 8 }) fails :too_much_work
+  expect shown("A2", Settings { ..blurred, work_limit: 7 }) == "21:1 -0"
+  expect predict("A2", made_up, Settings { ..blurred, work_limit: 6 }) fails :too_much_work
 
   endless = Settings { charge: 0, resolution: 1e12, cutoff: 0.0, work_limit: 1_000_000 }
   expect predict("A999999999999B999999999", made_up, endless) fails :too_much_work
@@ -142,7 +142,7 @@ test "the lines that are merged are finite, and in order" (rows: Rows, count: Co
   }
 }
 
-test "no prediction merges more close pairs than its limit" (
+test "no prediction merges more close pairs than 32 times its limit" (
   rows: Rows,
   count: Count,
   sharpness: u8,
@@ -153,7 +153,7 @@ test "no prediction merges more close pairs than its limit" (
   lines = ion_of(formula, elements, settings).lines
   close =
     lines.sum(a => lines.count(b => 0.0 < b.mass - a.mass < 0.999 * a.mass / settings.resolution))
-  limited = Settings { ..settings, work_limit: max(close, 1) }
+  limited = Settings { ..settings, work_limit: max((close + 31) / 32, 1) }
   expect predict(formula, elements, limited) fails :too_much_work
 }
 

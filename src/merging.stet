@@ -61,15 +61,20 @@ pub fn merge(lines: [Line], instrument: Instrument) -> List<Line> {
   peaks
 }
 
-// Returns how many pairs of the lines are too close to separate. Most of merging's time goes on
-// those.
-pub fn overlapping_pairs(lines: [Line], instrument: Instrument) -> i128 {
+// A line costs far more to work out than to compare with a neighbor, and it may have over a hundred
+// within a width. If each of those counted in full, a lower resolution would seem many times the
+// work of a higher one that takes longer.
+const close_pairs_per_unit = 32
+
+// Returns what merging counts toward the work limit. That goes by the pairs of lines that are too
+// close to separate, since most of its time goes on those.
+pub fn work_of(lines: [Line], instrument: Instrument) -> i128 {
   var pairs: i128 = 0
   for at, line in lines {
     pairs += at - lines[..at].partition_point(other => instrument.separates(other.mass, line.mass))
   }
 
-  pairs
+  (pairs + close_pairs_per_unit - 1) / close_pairs_per_unit
 }
 
 // Made-up elements give heights and distances that are exactly equal. Rounding and pruning would
