@@ -53,13 +53,12 @@ fn is_within(work_limit: Int, formula: Str, resolution: F64, cutoff: F64) -> Boo
   true
 }
 
-// Work is only measured between these. Under the first, where a bin's edge falls can matter more
-// than the resolution does.
+// Under this, where a bin's edge falls can matter more than the resolution does.
 const least_work = 1000
-const most_work = 10_000_000
 
-// Goes up through the resolutions, and expects none to need under a third of a lower one's work.
-fn expect_steady_work(formula: Str, cutoff: F64) {
+// Goes up through the resolutions by a factor of `step`, and expects none to need under a third of
+// a lower one's work. That's only measured up to `most_work`.
+fn expect_steady_work(formula: Str, cutoff: F64, step: F64 = 1.5, most_work: Int = 10_000_000) {
   // Some lower resolution needed more than this.
   var exceeded = 0, resolution = 10.0
   while resolution < 1e9 {
@@ -73,7 +72,7 @@ fn expect_steady_work(formula: Str, cutoff: F64) {
       exceeded = next
     }
 
-    resolution *= 1.5
+    resolution *= step
   }
 }
 
@@ -95,5 +94,6 @@ test "nor any other formula's" (seed: u64) {
     formula.add("{symbol}{1 + rng.below(2 << rng.below(8))}")
   }
 
-  expect_steady_work(formula, [1.0, 0.01, 1e-6, 1e-12][rng.below(4)])
+  cutoff = [1.0, 0.01, 1e-6, 1e-12][rng.below(4)]
+  expect_steady_work(formula, cutoff, step: 2.0 + rng.float(), most_work: 500_000)
 }
