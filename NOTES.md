@@ -18,6 +18,7 @@ None.
 8. A loss never takes an atom that isn't there.
 9. When I get peaks for pasted text, they're exactly the peaks of that text without its spaces.
 10. Text that writes its counts both ways gets an error that points to the spot, and never peaks.
+11. The same figures give exactly the same peaks, in any order of the table's rows and of their isotopes.
 
 ## Other rules
 - Of two peaks, the lighter one's mass sets the width m/R. So R = 100 just separates 100 from 101.
@@ -55,6 +56,7 @@ None.
   others with no abundances. An element is checked even if the ion loses all of it.
 - An element's abundances have to add up to 1 within 0.001, and are then scaled to exactly 1.
   Percentages are refused, and so is a symbol that's listed twice.
+- Whether a table is refused doesn't depend on its order, though the problem that's named may.
 - Masses are from 1e-100 to 1e100, and the resolution from 1 to 1e12, so that doubles can hold the work.
 - The work limit counts each pair of lines that's combined, and one for every 32 pairs that are too
   close to separate.

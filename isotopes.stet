@@ -178,8 +178,8 @@ fn read_formula(formula: [u8], elements: [Element]) -> Composition fails Problem
 }
 
 // Checks the settings, and returns the lines of the ion that has these parts.
-fn lines_of(parts: [Part], settings: Settings) -> Distribution fails Problem {
-  proved require every part in parts { not part.isotopes.is_empty() }
+fn lines_of(listed: [Part], settings: Settings) -> Distribution fails Problem {
+  proved require every part in listed { not part.isotopes.is_empty() }
   claim if succeeds { are_in_range(settings) }
   claim if succeeds {
     every line in result.lines { line.mass > 0.0 }
@@ -190,6 +190,11 @@ fn lines_of(parts: [Part], settings: Settings) -> Distribution fails Problem {
   if not 1.0 <= settings.resolution <= max_resolution { fail :bad_setting(:resolution) }
   if not 0.0 <= settings.cutoff <= 1.0 { fail :bad_setting(:cutoff) }
   if settings.work_limit < 0 { fail :bad_setting(:work_limit) }
+
+  // Rounding and binning depend on the parts' order, so that goes by their figures, not the table.
+  parts = listed.sorted_by(
+    part => (part.isotopes.map(isotope => (isotope.mass, isotope.abundance)), part.count)
+  )
 
   electrons = F64(settings.charge) * electron_mass
   neutral = parts.sum(part => F64(part.count) * part.isotopes[0].mass)

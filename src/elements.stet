@@ -37,12 +37,19 @@ pub fn checked_isotopes(elements: [Element], index: Size) -> List<Isotope> fails
 
   if find_flaw(elements, elements[index]) is some(kind) { fail Flaw { kind, element: index } }
 
-  proof some_isotope_occurs(elements[index].isotopes)
-  total = elements[index].isotopes.sum(isotope => isotope.abundance)
-  elements[index].isotopes
+  isotopes = in_order(elements[index].isotopes)
+  proof some_isotope_occurs(isotopes)
+  total = isotopes.sum(isotope => isotope.abundance)
+  isotopes
     .filter(isotope => isotope.abundance > 0.0)
     .map(isotope => Isotope { ..isotope, abundance: isotope.abundance / total })
-    .sorted_by(isotope => isotope.mass)
+}
+
+// A sum's rounding depends on its order, so nothing is added up in the order that the table has.
+pub fn in_order(isotopes: [Isotope]) -> List<Isotope> {
+  claim is_permutation(result, isotopes)
+
+  isotopes.sorted_by(isotope => (isotope.mass, isotope.abundance))
 }
 
 // Each test is written so that a NaN fails it.
@@ -53,7 +60,7 @@ fn find_flaw(elements: [Element], element: Element) -> FlawKind? {
     if not 0.0 <= isotope.abundance <= 1.0 { return :bad_abundance }
   }
 
-  total = element.isotopes.sum(isotope => isotope.abundance)
+  total = in_order(element.isotopes).sum(isotope => isotope.abundance)
   if total.is_near(1.0, total_tolerance) { none } else { :bad_total }
 }
 
@@ -65,7 +72,7 @@ pub spec fn has_flaw(elements: [Element], index: Int, kind: FlawKind) -> Bool {
     :bad_mass => any isotope in element.isotopes { not 1e-100 <= isotope.mass <= 1e100 }
     :bad_abundance => any isotope in element.isotopes { not 0.0 <= isotope.abundance <= 1.0 }
     :bad_total =>
-      not element.isotopes.sum(isotope => isotope.abundance).is_near(1.0, 0.001000000001)
+      not in_order(element.isotopes).sum(isotope => isotope.abundance).is_near(1.0, 0.001000000001)
   }
 }
 

@@ -2,7 +2,7 @@
 
 part label_rules
 
-import ./elements { Isotope }
+import ./elements { Isotope, in_order }
 import ./formula { MistakeKind }
 
 // A label's parts as they're written, in digits. With no figure, `whole` is 100.
@@ -60,7 +60,7 @@ pub fn labeled_isotopes(label: Label, isotopes: [Isotope]) -> List<Isotope> {
   (share, rest) = label.figure.fractions()
   var chosen: List<Isotope> = [Isotope { mass: isotopes[label.isotope].mass, abundance: share }]
   if label.figure.whole < 100 {
-    others = others_of(isotopes, label.isotope)
+    others = in_order(others_of(isotopes, label.isotope))
     total = others.sum(other => other.abundance)
     chosen.append(others.map(other => Isotope {
       ..other,
