@@ -65,16 +65,36 @@ test "$(refusal 'Na2SO4 10H2O' 1)" = "Na2SO4 10H2O
       ^
 character 7: this character can't go here
 status 1"
+test "$(refusal 'NaCl 2 H2O' 0)" = "NaCl 2 H2O
+    ^
+character 5: this character can't go here
+status 1"
 test "$(refusal CH4 '  ' | tail -n 2)" = "character 1 of the ion: this stops short
 status 1"
 
 # Each of these gaps is about as long as an argument can be.
 gap=$(printf '%130000s' '')
-test "$(dist/peaks "C${gap}8 H10N4O2" "[M+H]+$gap" 5000 0.001)" = "$caffeine"
+test "$(dist/peaks "C${gap}8 H 10 N 4 O 2" "[M+H]+$gap" 5000 0.001)" = "$caffeine"
 test "$(refusal "K${gap}2H2O" 1 | tail -n 2)" = "character 2: this character can't go here
 status 1"
 test "$(refusal "C8${gap}Xe" 1 | tail -n 2)" = "character 130003: this element isn't in the table
 status 1"
+
+# So are these texts, where only the very last count can show that they're written both ways.
+counts=$(awk 'BEGIN { while (i++ < 32000) printf "P 2 " }')
+test "$(dist/peaks "${counts}H 2" 1 5000 0.001)" = "$(dist/peaks P64000H2 1 5000 0.001)"
+test "$(refusal "${counts}H2" 1 | tail -n 2)" = "character 2: this character can't go here
+status 1"
+
+# A metal cluster is within the small caller's limits on work and memory.
+dist/peaks Sn64 1 7e5 0.01 > dist/tin.txt
+test "$(grep -c % dist/tin.txt)" = 105
+test "$(awk '/100.000%/ { print $1 }' dist/tin.txt)" = 7596.75321
+
+# README.md warns of these.
+test "$(first_peak CH4 '[M+37Cl]-')" = "$(first_peak CH4Cl37 -1)"
+test "$(first_peak CH4 '[M+[37Cl]]-')" = 52.99775
+test "$(dist/peaks C25H38NO13Cl2 0 351 0.01 | awk '/%/ { printf "%.0f ", $3 }')" = "100 85 "
 
 # This is well within the work limit, but would take over 3 GB.
 status=0
