@@ -1,7 +1,10 @@
 # Notes
 
 ## Open questions
-None.
+1. Does the bound on what a lower resolution may cost cover a cutoff of 0? Today it holds down to 1e-12.
+   With 0, `Mg600` counts ten times as much work at 3.4e4 as at 3.6e4. Rules 1 and 3 need the same
+   steps at every cutoff, so they're chosen for the usual ones. The alternative is to choose them for 0,
+   which would slow some metal clusters several times at the usual cutoffs.
 
 ## Rules that must always hold
 1. I never lose a peak that reaches my cutoff, however large the molecule is, with labels or without. A

@@ -91,6 +91,9 @@ out aborts the process unless the call is inside `isotopes_TRY`.
   charge setting has to be 0 or the ion's. All gains come first, and then the losses from the left. A
   loss takes only what it names, so `-H` never takes a `[2H]`, and `-[13C]` takes a `[13C:100%]` but
   never a `[13C:99%]`. The first loss that lacks its atoms is an error, and so is an ion with none left.
+
+  **A number before a term is always a count.** `[M+37Cl]-` adds 37 chlorines, with no warning. The
+  isotope is written `[M+[37Cl]]-`.
 - **An error** is a `bad_formula` or a `bad_ion`, whose bytes are in that text as it was pasted, or
   else is about the table, the settings or the work. A misspelled ion or label points to the first
   character that can't belong. If it stops short, it has size 0 and points to the end, before any
@@ -105,7 +108,8 @@ out aborts the process unless the call is inside `isotopes_TRY`.
   has to be between an eighth and a fifth. So if a cluster's peaks are evenly spaced, rise to one top
   and then fall, and every gap is under 15/16 of m/R, it's one peak, at its average mass. That's so
   for any size, charge and cutoff. A shoulder can still be a peak of its own, if the lines between it
-  and the top are weaker than it is. Sn at 34 gives 118.39, and a 6% peak at 123.91.
+  and the top are weaker than it is. Sn at 34 gives 118.39, and a 6% peak at 123.91. **Such a
+  shoulder can be nearly as tall as the top:** `C25H38NO13Cl2` at 351 gives 100% and 85%.
 - **At the limit of resolution,** where the gaps are within 1/16 of m/R, peaks may be grouped in any
   way, and a cluster may come back partly merged. Insulin, C257H383N65O77S6, at 5790 gives one single
   peak and then two lumps.
@@ -114,13 +118,21 @@ out aborts the process unless the call is inside `isotopes_TRY`.
   the whole molecule. `discarded` is that, plus the peaks under the cutoff. Raising the cutoff doesn't
   regroup the peaks that are left, unless a call is so close that this millionth tips it. An exact tie,
   such as made-up elements give, goes the same way at every cutoff.
+- **The table's order** makes no difference. The same figures give the same peaks and `discarded`, to
+  the last bit, in any order of the rows and of their isotopes. Only which problem a bad table is
+  refused for may depend on it.
 - **Accuracy.** Lines much closer than m/R are combined early, which blurs them by up to about 1/16 of
   m/R. So fine structure right at the limit of resolution may be grouped either way.
 - **Time** grows with the resolution. Albumin (66 kDa) takes 0.04 s at R = 1e6, and titin (3.8 MDa)
-  takes 1 s at 1e7. Sn1000 takes 6 s at 2e5, and far longer at 1e7, so set `work_limit` if a person
-  is waiting. You then get an error, and never a rougher answer. A pair usually takes about 10 ns,
-  and up to 400 ns where millions of lines are all separated. The limit doesn't cover reading the
-  text, which is only slow if thousands of different labels are inside thousands of parentheses.
+  takes 1 s at 1e7. Sn64 takes 2 s at 7e5. Sn1000 takes 4 s at 2e5, and far longer at 1e7, so set
+  `work_limit` if a person is waiting. You then get an error, and never a rougher answer. A pair
+  usually takes about 10 ns, and up to 400 ns where millions of lines are all separated. The limit
+  doesn't cover reading the text, which is only slow if thousands of different labels are inside
+  thousands of parentheses. With a cutoff of 1e-12 or more, lowering the resolution makes a noticeable
+  wait, or work of over 1,000 pairs, at most about three times as large.
+
+  **A cutoff of 0 can take hundreds of times as long as 1e-12.** With it, a lower resolution can also
+  count ten times the work of a higher one, as for Mg600 at 3.4e4 and 3.6e4.
 
 ## What's proved, and what's tested
 The library reads your text, works out the molecule's *lines* (each is a mass and its probability),
@@ -181,15 +193,19 @@ tries numbers from all over their ranges.
 - Where the valleys are in a row of lines with no empty gap. So it's only tested that a hump is one
   peak, that a valley parts two, and that faint lines don't join two.
 - That the cutoff doesn't change how peaks are grouped.
-- When a positive charge is too high, and when a work limit is passed.
+- That the order of the table doesn't change the peaks, or whether it's refused.
+- When a positive charge is too high, when a work limit is passed, and that lowering the resolution
+  doesn't triple the work. Times were only measured by hand.
 
 | Tests | What they compare a prediction with |
 |-|-|
 | tests/accuracy.tests | Every choice of isotopes for small molecules, and exact binomials for very large ones, with labels and without |
-| tests/ion_model.tests | The same atoms counted by hand, the grammar a byte at a time, and the same text without its spaces |
+| tests/ion_model.tests | The same atoms counted by hand, the grammar a byte at a time, text whose counts are known, and the same text without its spaces |
 | tests/ion_examples.tests | The owner's figures for ions, labels and pasted text |
 | tests/fine_structure.tests | Every line of small real molecules, at resolutions that partly merge them |
 | tests/cutoffs.tests | The same molecule at a lower cutoff, with real and made-up elements |
+| tests/table_order.tests | The same figures in other orders |
+| tests/work.tests | The work at other resolutions, and the owner's figures for metal clusters |
 | tests/humps.tests | Drawn humps of many shapes, proteins and pairs of humps |
 | tests/valleys.tests | A plot of what an instrument would show of uneven rows of lines |
 | test/hosts.sh | Figures for made-up elements, three proteins and titin, all through C |
