@@ -60,7 +60,6 @@ fn sums_of(rows: [Line], columns: [Line], bin_width: F64, is_square: Bool) -> Li
     var blocks_used: u64 = 0
     while cursors.peek() is some(cursor) and window.bin_of(cursor.next_mass) is not none {
       invariant every each in cursors.items() { each.is_at(rows, columns) }
-      invariant bins.size == window_size
       invariant pairs_left(cursors.items(), columns.size) + Int(blocks_used != 0) <= left_before
       decreases pairs_left(cursors.items(), columns.size)
 

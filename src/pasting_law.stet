@@ -60,7 +60,7 @@ pub proof fn counts_are_written_one_way(
   accepted_text_keeps_no_blank(formula, ion, elements, settings)
   pasting.mixed_formula_has_mixed_counts(formula)
   pasting.mixed_counts_keep_a_blank(formula)
-  pasting.mixed_counts_keep_a_blank(ion)
+  pasting.mixed_counts_keep_a_blank(ion)  // An ion goes the same way.
 }
 
 proof fn accepted_text_keeps_no_blank(

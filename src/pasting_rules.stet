@@ -170,9 +170,7 @@ proof fn number_follows_a_term(text: [u8], at: Int) {
   if is_before_number(text, at) {
     next = text.skip(at, spaces)
     formula.formula_has_no_blank(all_kept(text))
-    reads_as_the_parser(text, at - 1)
     reads_as_the_parser(text, at)
-    reads_as_the_parser(text, next)
     kept_is_a_start(text, at, text.size)
     kept_is_a_start(text, next + 1, text.size)
     spaces_add_nothing(text, at, next)
@@ -185,7 +183,6 @@ proof fn spaces_add_nothing(text: [u8], start: Int, end: Int) {
   claim kept(text, end) == kept(text, start)
   decreases end
 
-  kept_is_a_start(text, end, text.size)
   if start < end { spaces_add_nothing(text, start, end - 1) }
 }
 
