@@ -53,6 +53,19 @@ status 1"
 test "$(refusal CH4 1.5)" = "usage: peaks FORMULA CHARGE|ION RESOLUTION CUTOFF
 status 2"
 
+# A bad setting gets one line, and a character of several bytes gets one mark. Both go to standard error.
+complaint() { dist/peaks "$@" 2>&1 > /dev/null || echo "status $?"; }
+test "$(complaint CH4 1 0.5 0.01)" = "the resolution isn't from 1 to 1e12
+status 1"
+test "$(complaint CH4 1 5000 2)" = "the cutoff isn't from 0 to 1
+status 1"
+test "$(complaint H 2000 5000 0.01)" = "the charge takes away all of the ion's mass
+status 1"
+test "$(complaint H₂O 0 5000 0.01)" = "H₂O
+ ^
+character 2: this character can't go here
+status 1"
+
 # Pasted text prints the same as it does without its spaces, and its errors still line up.
 caffeine=$(dist/peaks C8H10N4O2 '[M+H]+' 5000 0.001)
 test "$(dist/peaks 'C8 H10 N4 O2' '[M + H]+' 5000 0.001)" = "$caffeine"

@@ -6,7 +6,7 @@ import ./helpers { natural }
 
 fn isotope(mass: F64, abundance: F64) -> Isotope { Isotope { mass, abundance } }
 
-const others: [Element; 5] = [
+const others: [Element; 7] = [
   Element { symbol: "Na", isotopes: [isotope(22.98976928, 1.0)] },
   Element {
     symbol: "K",
@@ -16,6 +16,8 @@ const others: [Element; 5] = [
       isotope(40.96182526, 0.067302),
     ],
   },
+  Element { symbol: "A", isotopes: [isotope(10.0, 0.5), isotope(11.0, 0.5)] },
+  Element { symbol: "M", isotopes: [isotope(5.0, 1.0)] },
   Element { symbol: "X", isotopes: [isotope(10.0, 0.5), isotope(11.0, 0.5)] },
   Element { symbol: "Y", isotopes: [isotope(1.0, 1.0)] },
   Element {
@@ -158,6 +160,40 @@ test blamed {
   "K4[Fe(CN)6]", none             => "formula unexpected_character 2 1"
 }
 
+test "an element named M has counts like any other, in an ion's term" {
+  expect_peaks(cluster("A", "[M + M 2]+"), [(19.99945, 0.5), (20.99945, 0.5)])
+  expect blamed("A", "[M + M 2 + A2]+") == "ion unexpected_character 6 1"
+}
+
+test "a label isn't its bare symbol, even if the element has just that isotope" {
+  expect_peaks(cluster("NaCl", "[M-Na]-"), [(34.9694, 0.7576), (36.96645, 0.2424)])
+  expect blamed("NaCl", "[M-[23Na]]-") == "ion missing_atoms 2 7"
+}
+
+test "a label isn't its bare symbol, even if it has the table's own abundances" {
+  expect_peaks(cluster("A[10A:50%]"), [(20.0, 0.25), (21.0, 0.5), (22.0, 0.25)])
+  expect_peaks(cluster("A[10A:50%]", "[M-A]+"), [(9.99945, 0.5), (10.99945, 0.5)])
+  expect blamed("A[10A:50%]", "[M-A2]+") == "ion missing_atoms 2 3"
+}
+
+test "the work limit holds for an ion as for its formula" {
+  enough = Settings { charge: 0, resolution: 1e6, cutoff: 0.0, work_limit: 13 }
+  peaks = [(29.99945, 0.125), (30.99945, 0.375), (31.99945, 0.375), (32.99945, 0.125)]
+  expect_peaks(cluster("A", "[3M]+", enough), peaks)
+  expect_peaks(cluster("A3", none, Settings { ..enough, charge: 1 }), peaks)
+
+  too_little = Settings { ..enough, work_limit: 12 }
+  expect cluster("A", "[3M]+", too_little) fails :too_much_work
+  expect cluster("A3", none, Settings { ..too_little, charge: 1 }) fails :too_much_work
+  expect isotopes.describe(:too_much_work)
+    == "this needs more than the work limit: raise that, or lower the resolution"
+}
+
+test "tin has the shoulder that README.md gives" {
+  settings = Settings { charge: 0, resolution: 34.0, cutoff: 0.01 }
+  expect_peaks(cluster("Sn", none, settings), [(118.39083, 0.9421), (123.90528, 0.0579)])
+}
+
 test "pasted text has the peaks of the same text without its spaces" {
   caffeine = cluster("C8 H10 N4 O2", "[M + H]+")
   expect_peaks(caffeine, [(195.08765, 0.89872), (196.09015, 0.09272), (197.09225, 0.00803)])
@@ -223,6 +259,13 @@ test "a text that writes its counts both ways is refused" {
   expect blamed("(CH3) 2 CO", none) == "formula unexpected_character 5 1"
   expect blamed("Qq NaCl 2 H2O", none) == "formula unknown_element 0 2"
   expect blamed("CH4", "[M + NaCl 2 H2O]+") == "ion unexpected_character 9 1"
+}
+
+test "the space that's blamed is the first that can't be ignored" {
+  expect blamed("C 8 H 10 N 4 O2", none) == "formula unexpected_character 1 1"
+  expect blamed("C 8 H 10 N 4O", none) == "formula unexpected_character 10 1"
+  expect blamed("C 8 H 1 0", none) == "formula unexpected_character 7 1"
+  expect blamed("\t NaCl  2 H2O\n", none) == "formula unexpected_character 6 1"
 }
 
 test "a text that writes its counts one way is accepted" {
