@@ -66,13 +66,9 @@ const pruning_margin = 1e-6
 // It may have labels, such as [13C] or [15N:98%], and spaces, and needs no zero byte after it. Only
 // the elements that it names are checked, and nothing is kept from the arguments.
 export fn predict(formula: [u8], elements: [Element], settings: Settings) -> Cluster fails Problem {
-  // A formula is refused exactly when what's kept of it has a mistake, and the error points to the
-  // first one, in the text as it was pasted.
+  // A formula is refused exactly when what's kept of it has a mistake.
   spec text = all_kept(formula)
   claim (fails :bad_formula(_)) == (parser.first_mistake(text, elements, 0) is not none)
-  claim if fails :bad_formula(mistake) { is_first_mistake(mistake, formula, elements) }
-
-  claim if succeeds { parser.is_well_formed(text) }
 
   // A correct formula is never called a typing mistake.
   claim if parser.is_well_formed(text) and fails :bad_formula(mistake) {
@@ -80,10 +76,13 @@ export fn predict(formula: [u8], elements: [Element], settings: Settings) -> Clu
       | :bad_percentage | :no_other_isotope
   }
 
-  // A bad number in the table or the settings is refused, and a good one is never blamed.
+  // A misspelling, or a bad number in the table or the settings, is refused. A good number is never
+  // blamed, and an error in the formula points to its first mistake, in the text as it was pasted.
   // - When a positive charge is too high, or the work passes a limit that's set, is only tested.
   claim if succeeds { is_acceptable(text, elements, settings) }
-  claim if fails problem { is_real(problem, formula, elements, settings) }
+  claim if fails problem {
+    is_justified_without_ion(problem, formula, elements, settings)
+  }
 
   // The ion's lines are merged, and then each peak is either returned or counted as discarded.
   // - That those lines are the molecule's true ones, less what was pruned, is only tested.
@@ -93,7 +92,7 @@ export fn predict(formula: [u8], elements: [Element], settings: Settings) -> Clu
 
   // No peak is under the cutoff by more than two parts in a million, or too close to the next.
   claim if succeeds {
-    every peak in result.peaks { is_kept(peak.height, settings.cutoff) }
+    every peak in result.peaks { passes_cutoff(peak.height, settings.cutoff) }
   }
 
   claim if succeeds {
@@ -136,12 +135,14 @@ export fn predict_ion(formula: [u8], ion: [u8], elements: [Element], settings: S
       and ions.parse(tidy(ion), molecule, elements) returns made {
     ions.is_made_by(made, all_kept(ion), molecule, elements)
       and (if succeeds { is_prediction_of(result, made, elements, settings) })
-      and (if fails problem { is_real_for(problem, made, elements, settings) })
+      and (if fails problem { is_justified_with_ion(problem, made, elements, settings) })
   }
 
   // No peak is under the cutoff by more than two parts in a million, or too close to the next.
   claim if succeeds {
-    every peak in result.peaks { is_kept(peak.height, settings.cutoff) and peak.mz > 0.0 }
+    every peak in result.peaks {
+      passes_cutoff(peak.height, settings.cutoff) and peak.mz > 0.0
+    }
   }
 
   claim if succeeds {
@@ -166,7 +167,9 @@ export fn predict_ion(formula: [u8], ion: [u8], elements: [Element], settings: S
 // Checks the arguments, and returns the ion's lines by their m/z.
 fn ion_of(formula: [u8], elements: [Element], settings: Settings) -> Distribution fails Problem {
   claim if succeeds { is_acceptable(all_kept(formula), elements, settings) }
-  claim if fails problem { is_real(problem, formula, elements, settings) }
+  claim if fails problem {
+    is_justified_without_ion(problem, formula, elements, settings)
+  }
 
   lines_of(parts_of(read_formula(formula, elements), elements), settings)
 }
@@ -185,7 +188,7 @@ fn lines_of(listed: [Part], settings: Settings) -> Distribution fails Problem {
     every line in result.lines { line.mass > 0.0 }
   }
 
-  claim if fails problem { is_fault_of(problem, settings) }
+  claim if fails problem { is_justified_by_settings(problem, settings) }
 
   if not 1.0 <= settings.resolution <= max_resolution { fail :bad_setting(:resolution) }
   if not 0.0 <= settings.cutoff <= 1.0 { fail :bad_setting(:cutoff) }
@@ -240,7 +243,7 @@ fn cluster_of(ion: Distribution, settings: Settings) -> Cluster {
   proved require every line in ion.lines { line.mass > 0.0 }
   claim is_cluster_of(result, ion, settings)
   claim every peak in result.peaks { peak.mz > 0.0 }
-  claim every peak in result.peaks { is_kept(peak.height, settings.cutoff) }
+  claim every peak in result.peaks { passes_cutoff(peak.height, settings.cutoff) }
   claim if 1.0 <= settings.resolution <= max_resolution {
     are_separated(result.peaks, Instrument { resolution: settings.resolution })
   }

@@ -9,7 +9,16 @@ spec fn is_acceptable(formula: [u8], elements: [Element], settings: Settings) ->
     and are_in_range(settings)
 }
 
-spec fn is_real(problem: Problem, formula: [u8], elements: [Element], settings: Settings) -> Bool {
+// A refusal is justified if what it blames is really at fault. These three say when that's so: in a
+// call of `predict`, in a call of `predict_ion`, and once only the settings are left to blame.
+//
+// With no ion, the settings and the work are only blamed if the formula and the table are sound.
+spec fn is_justified_without_ion(
+  problem: Problem,
+  formula: [u8],
+  elements: [Element],
+  settings: Settings,
+) -> Bool {
   text = all_kept(formula)
   match problem {
     :bad_formula(mistake) => is_first_mistake(mistake, formula, elements)
@@ -19,7 +28,34 @@ spec fn is_real(problem: Problem, formula: [u8], elements: [Element], settings: 
     :bad_setting(_) | :too_much_work => parser.first_mistake(text, elements, 0) is none
       and parser.is_well_formed(text)
       and is_table_sound(text, elements, elements.size)
-      and is_fault_of(problem, settings)
+      and is_justified_by_settings(problem, settings)
+  }
+}
+
+// This starts from an ion that was read with no mistake, and goes by its atoms and its charge.
+spec fn is_justified_with_ion(
+  problem: Problem,
+  ion: ions.Ion,
+  elements: [Element],
+  settings: Settings,
+) -> Bool {
+  if problem is :bad_table(flaw) { return is_flaw_of(flaw, ion.atoms, elements) }
+  are_elements_sound(ion.atoms, elements)
+    and if allows_charge(settings, ion.charge) {
+      is_justified_by_settings(problem, Settings { ..settings, charge: ion.charge })
+    } else {
+      problem is :bad_setting(:ion_charge)
+    }
+}
+
+// A setting is only blamed if it's out of range, or is a positive charge. The work is only blamed
+// if it has a limit.
+spec fn is_justified_by_settings(problem: Problem, settings: Settings) -> Bool {
+  match problem {
+    :bad_setting(:charge) => settings.charge > 0
+    :bad_setting(setting) => not is_in_range(settings, setting)
+    :too_much_work => settings.work_limit > 0 and are_in_range(settings)
+    :bad_formula(_) | :bad_ion(_) | :bad_table(_) => false
   }
 }
 
@@ -30,15 +66,6 @@ spec fn is_first_mistake(mistake: Mistake, formula: [u8], elements: [Element]) -
     is_located(mistake, found, formula)
       and parser.points_to(found, parser.first_mistake(text, elements, 0))
       and parser.is_true_of(found, text, elements)
-  }
-}
-
-spec fn is_fault_of(problem: Problem, settings: Settings) -> Bool {
-  match problem {
-    :bad_setting(:charge) => settings.charge > 0
-    :bad_setting(setting) => not is_in_range(settings, setting)
-    :too_much_work => settings.work_limit > 0 and are_in_range(settings)
-    :bad_formula(_) | :bad_ion(_) | :bad_table(_) => false
   }
 }
 
@@ -57,21 +84,6 @@ spec fn is_prediction_of(
     and parts_of(ion.atoms, elements) returns parts
     and lines_of(parts, charged) returns lines
     and is_cluster_of(cluster, lines, settings)
-}
-
-spec fn is_real_for(
-  problem: Problem,
-  ion: ions.Ion,
-  elements: [Element],
-  settings: Settings,
-) -> Bool {
-  if problem is :bad_table(flaw) { return is_flaw_of(flaw, ion.atoms, elements) }
-  are_elements_sound(ion.atoms, elements)
-    and if allows_charge(settings, ion.charge) {
-      is_fault_of(problem, Settings { ..settings, charge: ion.charge })
-    } else {
-      problem is :bad_setting(:ion_charge)
-    }
 }
 
 spec fn allows_charge(settings: Settings, charge: Int) -> Bool {
@@ -151,14 +163,14 @@ spec fn is_cluster_of(cluster: Cluster, ion: Distribution, settings: Settings) -
   }
 }
 
-spec fn is_kept(height: F64, cutoff: F64) -> Bool {
+spec fn passes_cutoff(height: F64, cutoff: F64) -> Bool {
   claim if 0.0 <= cutoff <= 1.0 and height >= cutoff { result }
 
   height >= cutoff * (1.0 - 2e-6)
 }
 
 spec fn kept_peaks(merged: [Line], cutoff: F64, tallest: F64) -> [Peak] {
-  claim every peak in result { is_kept(peak.height, cutoff) }
+  claim every peak in result { passes_cutoff(peak.height, cutoff) }
   claim if merged.all(line => line.mass > 0.0) {
     every peak in result { peak.mz > 0.0 }
   }
@@ -166,14 +178,14 @@ spec fn kept_peaks(merged: [Line], cutoff: F64, tallest: F64) -> [Peak] {
   line = merged.last() else return []
   before = kept_peaks(merged[..merged.size - 1], cutoff, tallest)
   last = Peak { mz: line.mass, probability: line.probability, height: line.probability / tallest }
-  if is_kept(last.height, cutoff) { before + [last] } else { before }
+  if passes_cutoff(last.height, cutoff) { before + [last] } else { before }
 }
 
 // What was pruned, plus every peak that isn't kept.
 spec fn discarded_of(merged: [Line], cutoff: F64, tallest: F64, pruned: F64) -> F64 {
   line = merged.last() else return pruned
   before = discarded_of(merged[..merged.size - 1], cutoff, tallest, pruned)
-  if is_kept(line.probability / tallest, cutoff) { before } else { before + line.probability }
+  if passes_cutoff(line.probability / tallest, cutoff) { before } else { before + line.probability }
 }
 
 // `predict` also claims that each m/z is positive.
