@@ -84,10 +84,11 @@ export fn predict(formula: [u8], elements: [Element], settings: Settings) -> Clu
     is_justified_without_ion(problem, formula, elements, settings)
   }
 
-  // The ion's lines are merged, and then each peak is either returned or counted as discarded.
+  // The formula's lines are merged, and then each peak is either returned or counted as discarded.
   // - That those lines are the molecule's true ones, less what was pruned, is only tested.
   claim if succeeds {
-    ion_of(formula, elements, settings) returns ion and is_cluster_of(result, ion, settings)
+    parser.parse(tidy(formula), elements) returns atoms
+      and is_prediction_of(result, atoms, elements, settings)
   }
 
   // No peak is under the cutoff by more than two parts in a million, or too close to the next.
@@ -106,7 +107,9 @@ export fn predict(formula: [u8], elements: [Element], settings: Settings) -> Clu
   claim never panics except [arithmetic_broke]
   claim terminates
 
-  cluster_of(ion_of(formula, elements, settings), settings)
+  parts = parts_of(read_formula(formula, elements), elements)
+  check_settings(settings)
+  cluster_of(spectrum_of(parts, settings), settings)
 }
 
 // Returns the peaks of an ion such as [M+H]+ or [2M+Na-H2O]2+, where M is `formula`. They're just
@@ -132,10 +135,12 @@ export fn predict_ion(formula: [u8], ion: [u8], elements: [Element], settings: S
   }
 
   claim if parser.parse(tidy(formula), elements) returns molecule
-      and ions.parse(tidy(ion), molecule, elements) returns made {
-    ions.is_made_by(made, all_kept(ion), molecule, elements)
-      and (if succeeds { is_prediction_of(result, made, elements, settings) })
-      and (if fails problem { is_justified_with_ion(problem, made, elements, settings) })
+      and ions.parse(tidy(ion), molecule, elements) returns parsed_ion {
+    ions.is_made_by(parsed_ion, all_kept(ion), molecule, elements)
+      and (if succeeds { is_ion_prediction_of(result, parsed_ion, elements, settings) })
+      and (if fails problem {
+        is_justified_with_ion(problem, parsed_ion, elements, settings)
+      })
   }
 
   // No peak is under the cutoff by more than two parts in a million, or too close to the next.
@@ -153,25 +158,18 @@ export fn predict_ion(formula: [u8], ion: [u8], elements: [Element], settings: S
   claim terminates
 
   molecule = read_formula(formula, elements)
-  made = ions.parse(tidy(ion), molecule, elements) catch mistake {
+  parsed_ion = ions.parse(tidy(ion), molecule, elements) catch mistake {
     fail :bad_ion(pasting.locate(mistake, ion))
   }
 
-  parts = parts_of(made.atoms, elements)
-  if settings.charge != 0 and settings.charge != made.charge { fail :bad_setting(:ion_charge) }
-
-  charged = Settings { ..settings, charge: made.charge }
-  cluster_of(lines_of(parts, charged), charged)
-}
-
-// Checks the arguments, and returns the ion's lines by their m/z.
-fn ion_of(formula: [u8], elements: [Element], settings: Settings) -> Distribution fails Problem {
-  claim if succeeds { is_acceptable(all_kept(formula), elements, settings) }
-  claim if fails problem {
-    is_justified_without_ion(problem, formula, elements, settings)
+  parts = parts_of(parsed_ion.atoms, elements)
+  if settings.charge != 0 and settings.charge != parsed_ion.charge {
+    fail :bad_setting(:ion_charge)
   }
 
-  lines_of(parts_of(read_formula(formula, elements), elements), settings)
+  charged = Settings { ..settings, charge: parsed_ion.charge }
+  check_settings(charged)
+  cluster_of(spectrum_of(parts, charged), charged)
 }
 
 fn read_formula(formula: [u8], elements: [Element]) -> Composition fails Problem {
@@ -180,82 +178,8 @@ fn read_formula(formula: [u8], elements: [Element]) -> Composition fails Problem
   }
 }
 
-// Checks the settings, and returns the lines of the ion that has these parts.
-fn lines_of(listed: [Part], settings: Settings) -> Distribution fails Problem {
-  proved require every part in listed { not part.isotopes.is_empty() }
-  claim if succeeds { are_in_range(settings) }
-  claim if succeeds {
-    every line in result.lines { line.mass > 0.0 }
-  }
-
-  claim if fails problem { is_justified_by_settings(problem, settings) }
-
-  if not 1.0 <= settings.resolution <= max_resolution { fail :bad_setting(:resolution) }
-  if not 0.0 <= settings.cutoff <= 1.0 { fail :bad_setting(:cutoff) }
-  if settings.work_limit < 0 { fail :bad_setting(:work_limit) }
-
-  // Rounding and binning depend on the parts' order, so that goes by their figures, not the table.
-  parts = listed.sorted_by(
-    part => (part.isotopes.map(isotope => (isotope.mass, isotope.abundance)), part.count)
-  )
-
-  electrons = F64(settings.charge) * electron_mass
-  neutral = parts.sum(part => F64(part.count) * part.isotopes[0].mass)
-  lightest = neutral - electrons
-  if not lightest > 0.0 { fail no_mass_left(settings.charge) }
-
-  // The least change in the bins' width moves their edges, so a real ion's electrons are left out.
-  mass = if electrons.abs() < neutral / 1000.0 { neutral } else { lightest }
-  instrument = Instrument { resolution: settings.resolution }
-  allowance = allowance_for(parts, instrument.width_at(mass), settings.cutoff)
-  var budget = Budget {
-    pairs_left: if settings.work_limit == 0 { none } else { settings.work_limit },
-  }
-
-  var whole = distribution.of_molecule(parts, allowance, edit budget) catch _ {
-    fail :too_much_work
-  }
-
-  charges = max(F64(settings.charge).abs(), 1.0)
-  for edit line in whole.lines { line.mass = (line.mass - electrons) / charges }
-
-  // The lines' masses were added up in another order than `lightest`, so they may round lower.
-  if not whole.lines.all(line => line.mass > 0.0) { fail no_mass_left(settings.charge) }
-
-  // Merging is paid for before it starts.
-  budget.spend(merging.work_of(whole.lines, instrument)) catch _ { fail :too_much_work }
-  whole
-}
-
-// Only taking electrons away can leave no mass, so any other charge isn't to blame.
-fn no_mass_left(charge: Int) -> Problem {
-  claim charge > 0 and result == :bad_setting(:charge)
-
-  if charge <= 0 {
-    arithmetic_broke("an ion with all of its electrons has no mass")
-  }
-
-  :bad_setting(:charge)
-}
-
-fn cluster_of(ion: Distribution, settings: Settings) -> Cluster {
-  require 0.0 <= settings.cutoff <= 1.0
-  proved require every line in ion.lines { line.mass > 0.0 }
-  claim is_cluster_of(result, ion, settings)
-  claim every peak in result.peaks { peak.mz > 0.0 }
-  claim every peak in result.peaks { passes_cutoff(peak.height, settings.cutoff) }
-  claim if 1.0 <= settings.resolution <= max_resolution {
-    are_separated(result.peaks, Instrument { resolution: settings.resolution })
-  }
-
-  instrument = Instrument { resolution: settings.resolution }
-  merged = merging.merge(ion.lines, instrument)
-  tallest = merged.max_by(line => line.probability) else arithmetic_broke("pruning left no line")
-  proof kept_peaks_are_separated(merged, settings.cutoff, tallest.probability, instrument)
-  apply_cutoff(merged, settings.cutoff, tallest.probability, ion.pruned)
-}
-
-// The parts are in the table's order, so every way to write a formula gives the very same answer.
+// Returns a part for each kind of atom that's there. It checks their elements in the table's order,
+// so the same one is blamed however the formula is written.
 fn parts_of(atoms: Composition, elements: [Element]) -> List<Part> fails Problem {
   proved require composition.are_in_table(atoms, elements)
 
@@ -310,6 +234,61 @@ fn isotopes_of(atom: Atom, elements: [Element]) -> List<Isotope> fails Flaw {
   labeled_isotopes(label, elements[atom.element].isotopes)
 }
 
+fn check_settings(settings: Settings) fails Problem {
+  claim succeeds == are_in_range(settings)
+  claim if fails problem { is_justified_by_settings(problem, settings) }
+
+  if not 1.0 <= settings.resolution <= max_resolution { fail :bad_setting(:resolution) }
+  if not 0.0 <= settings.cutoff <= 1.0 { fail :bad_setting(:cutoff) }
+  if settings.work_limit < 0 { fail :bad_setting(:work_limit) }
+}
+
+// Returns the lines that these parts give, by their m/z. The work limit has to cover merging those
+// too, so that's paid for here, before it starts.
+fn spectrum_of(parts: [Part], settings: Settings) -> Distribution fails Problem {
+  proved require are_in_range(settings) and every part in parts { not part.isotopes.is_empty() }
+  claim if succeeds {
+    every line in result.lines { line.mass > 0.0 }
+  }
+
+  claim if fails problem { is_justified_by_settings(problem, settings) }
+
+  sorted = sorted_by_figures(parts)
+  instrument = Instrument { resolution: settings.resolution }
+  width = instrument.width_at(lightest_mass(sorted, settings.charge))
+  allowance = allowance_for(sorted, width, settings.cutoff)
+
+  var budget = Budget.of(settings.work_limit)
+  var spectrum = distribution.of_molecule(sorted, allowance, edit budget) catch _ {
+    fail :too_much_work
+  }
+
+  convert_to_mz(edit spectrum.lines, settings.charge)
+  budget.spend(merging.work_of(spectrum.lines, instrument)) catch _ { fail :too_much_work }
+  spectrum
+}
+
+// Rounding and binning depend on the parts' order. This one depends on neither the table's order
+// nor how the formula is written, so the same figures always give the very same answer.
+fn sorted_by_figures(parts: [Part]) -> List<Part> {
+  parts.sorted_by(
+    part => (part.isotopes.map(isotope => (isotope.mass, isotope.abundance)), part.count)
+  )
+}
+
+// Returns about the mass of the lightest line, which is where a peak is narrowest.
+fn lightest_mass(parts: [Part], charge: Int) -> F64 fails Problem {
+  proved require every part in parts { not part.isotopes.is_empty() }
+
+  electrons = F64(charge) * electron_mass
+  neutral = parts.sum(part => F64(part.count) * part.isotopes[0].mass)
+  charged = neutral - electrons
+  if not charged > 0.0 { fail no_mass_left(charge) }
+
+  // The least change in the bins' width moves their edges, so a real ion's electrons are left out.
+  if electrons.abs() < neutral / 1000.0 { neutral } else { charged }
+}
+
 // The cutoff is relative to the tallest peak, which isn't known yet, so this uses a lower bound. By
 // Chebyshev's inequality, 3/4 of the probability is within two standard deviations of the mean.
 // Peaks are at least `width` apart, so only so many can share it.
@@ -322,6 +301,44 @@ fn allowance_for(parts: [Part], width: F64, cutoff: F64) -> Allowance {
 fn variance(isotopes: [Isotope]) -> F64 {
   mean = isotopes.sum(isotope => isotope.abundance * isotope.mass)
   isotopes.sum(isotope => isotope.abundance * (isotope.mass - mean).powi(2))
+}
+
+fn convert_to_mz(edit lines: [Line], charge: Int) fails Problem {
+  electrons = F64(charge) * electron_mass
+  charges = max(F64(charge).abs(), 1.0)
+  for edit line in lines { line.mass = (line.mass - electrons) / charges }
+
+  // These masses were added up in another order than in `lightest_mass`, so they may round lower.
+  if not lines.all(line => line.mass > 0.0) { fail no_mass_left(charge) }
+}
+
+// Only taking electrons away can leave no mass, so any other charge isn't to blame.
+fn no_mass_left(charge: Int) -> Problem {
+  claim charge > 0 and result == :bad_setting(:charge)
+
+  if charge <= 0 {
+    arithmetic_broke("an ion with all of its electrons has no mass")
+  }
+
+  :bad_setting(:charge)
+}
+
+// Merges the lines into peaks, and keeps those that pass the cutoff.
+fn cluster_of(spectrum: Distribution, settings: Settings) -> Cluster {
+  require 0.0 <= settings.cutoff <= 1.0
+  proved require every line in spectrum.lines { line.mass > 0.0 }
+  claim is_cluster_of(result, spectrum, settings)
+  claim every peak in result.peaks { peak.mz > 0.0 }
+  claim every peak in result.peaks { passes_cutoff(peak.height, settings.cutoff) }
+  claim if 1.0 <= settings.resolution <= max_resolution {
+    are_separated(result.peaks, Instrument { resolution: settings.resolution })
+  }
+
+  instrument = Instrument { resolution: settings.resolution }
+  merged = merging.merge(spectrum.lines, instrument)
+  tallest = merged.max_by(line => line.probability) else arithmetic_broke("pruning left no line")
+  proof kept_peaks_are_separated(merged, settings.cutoff, tallest.probability, instrument)
+  apply_cutoff(merged, settings.cutoff, tallest.probability, spectrum.pruned)
 }
 
 // A peak that's just under the cutoff is kept, in case it's only short by what was pruned from it.

@@ -126,6 +126,12 @@ test "the work limit covers merging too" {
   expect predict("X", [Element { symbol: "X", isotopes }], settings) fails :too_much_work
 }
 
+// Returns the lines that `predict` would merge.
+fn unmerged_lines(formula: Str, elements: [Element], settings: Settings) -> List<Line> {
+  check_settings(settings)
+  spectrum_of(parts_of(read_formula(formula, elements), elements), settings).lines
+}
+
 type Rows = List<(u16, u8)> where 1 <= it.size <= 3
 type Count = Int where 1 <= it <= 20
 
@@ -136,9 +142,8 @@ test "the lines that are merged are finite, and in order" (rows: Rows, count: Co
     rows.map(((mass, weight)) => isotope(1.0 + F64(mass) / 1000.0, (F64(weight) + 1.0) / total))
   for resolution in [1.0, 1e3, 1e12] {
     settings = Settings { charge, resolution, cutoff: 1e-3 }
-    ion = ion_of("X{count}A3", [Element { symbol: "X", isotopes }, made_up[0]], settings)
-    expect ion.lines.all(line => line.mass.is_finite())
-      and ion.lines.is_sorted_by(line => line.mass)
+    lines = unmerged_lines("X{count}A3", [Element { symbol: "X", isotopes }, made_up[0]], settings)
+    expect lines.all(line => line.mass.is_finite()) and lines.is_sorted_by(line => line.mass)
   }
 }
 
@@ -150,7 +155,7 @@ test "no prediction merges more close pairs than 32 times its limit" (
   isotopes = rows.map(row => isotope(1.0 + F64(row.0), 1.0 / F64(rows.size)))
   (formula, elements) = ("X{count}A3", [Element { symbol: "X", isotopes }, made_up[0]])
   settings = Settings { ..sharp, resolution: F64(sharpness) + 1.0 }
-  lines = ion_of(formula, elements, settings).lines
+  lines = unmerged_lines(formula, elements, settings)
   close =
     lines.sum(a => lines.count(b => 0.0 < b.mass - a.mass < 0.999 * a.mass / settings.resolution))
   limited = Settings { ..settings, work_limit: max((close + 31) / 32, 1) }

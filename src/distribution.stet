@@ -39,6 +39,11 @@ pub data Budget { pairs_left: Int? = none }
 
 pub data OverBudget {}
 
+// A work limit of 0 means that there's no limit.
+pub fn Budget.of(work_limit: Int) -> Budget {
+  Budget { pairs_left: if work_limit == 0 { none } else { work_limit } }
+}
+
 pub fn Budget.spend(edit self, pairs: i128) fails OverBudget {
   left = @pairs_left else return
   if pairs > left { fail OverBudget {} }

@@ -11,22 +11,22 @@ pub proof fn ion_is_its_formula(
   settings: Settings,
 ) {
   claim if parser.parse(tidy(formula), elements) returns molecule
-      and ions.parse(tidy(ion), molecule, elements) returns made
+      and ions.parse(tidy(ion), molecule, elements) returns parsed_ion
       and parser.parse(tidy(by_hand), elements) returns atoms
-      and have_same_atoms(made.atoms, atoms)
+      and have_same_atoms(parsed_ion.atoms, atoms)
       and predict_ion(formula, ion, elements, settings) returns cluster
       and predict(by_hand, elements, Settings {
         ..settings,
-        charge: made.charge,
+        charge: parsed_ion.charge,
       }) returns expected {
     identical(cluster, expected)
   }
 
   if parser.parse(tidy(formula), elements) returns molecule
-      and ions.parse(tidy(ion), molecule, elements) returns made
+      and ions.parse(tidy(ion), molecule, elements) returns parsed_ion
       and parser.parse(tidy(by_hand), elements) returns atoms
-      and have_same_atoms(made.atoms, atoms) {
-    same_atoms_have_same_parts(made.atoms, atoms, elements)
+      and have_same_atoms(parsed_ion.atoms, atoms) {
+    same_atoms_have_same_parts(parsed_ion.atoms, atoms, elements)
   }
 }
 

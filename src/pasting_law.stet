@@ -79,7 +79,7 @@ proof fn accepted_text_keeps_no_blank(
 
   parser.formula_has_no_blank(all_kept(formula))
   if parser.parse(tidy(formula), elements) returns molecule
-      and ions.parse(tidy(ion), molecule, elements) returns made {
-    ions.ion_has_no_blank(made, all_kept(ion), molecule, elements)
+      and ions.parse(tidy(ion), molecule, elements) returns parsed_ion {
+    ions.ion_has_no_blank(parsed_ion, all_kept(ion), molecule, elements)
   }
 }

@@ -35,14 +35,14 @@ spec fn is_justified_without_ion(
 // This starts from an ion that was read with no mistake, and goes by its atoms and its charge.
 spec fn is_justified_with_ion(
   problem: Problem,
-  ion: ions.Ion,
+  parsed_ion: ions.Ion,
   elements: [Element],
   settings: Settings,
 ) -> Bool {
-  if problem is :bad_table(flaw) { return is_flaw_of(flaw, ion.atoms, elements) }
-  are_elements_sound(ion.atoms, elements)
-    and if allows_charge(settings, ion.charge) {
-      is_justified_by_settings(problem, Settings { ..settings, charge: ion.charge })
+  if problem is :bad_table(flaw) { return is_flaw_of(flaw, parsed_ion.atoms, elements) }
+  are_elements_sound(parsed_ion.atoms, elements)
+    and if allows_charge(settings, parsed_ion.charge) {
+      is_justified_by_settings(problem, Settings { ..settings, charge: parsed_ion.charge })
     } else {
       problem is :bad_setting(:ion_charge)
     }
@@ -69,21 +69,32 @@ spec fn is_first_mistake(mistake: Mistake, formula: [u8], elements: [Element]) -
   }
 }
 
-// Whether the table and the settings are acceptable for this ion, and these are its peaks.
+// Whether the table and the settings are acceptable for these atoms, and these are their peaks.
 spec fn is_prediction_of(
   cluster: Cluster,
-  ion: ions.Ion,
+  atoms: Composition,
   elements: [Element],
   settings: Settings,
 ) -> Bool {
-  charged = Settings { ..settings, charge: ion.charge }
-  are_elements_sound(ion.atoms, elements)
-    and allows_charge(settings, ion.charge)
+  are_elements_sound(atoms, elements)
     and are_in_range(settings)
-    and composition.are_in_table(ion.atoms, elements)
-    and parts_of(ion.atoms, elements) returns parts
-    and lines_of(parts, charged) returns lines
-    and is_cluster_of(cluster, lines, settings)
+    and composition.are_in_table(atoms, elements)
+    and parts_of(atoms, elements) returns parts
+    and spectrum_of(parts, settings) returns spectrum
+    and is_cluster_of(cluster, spectrum, settings)
+}
+
+spec fn is_ion_prediction_of(
+  cluster: Cluster,
+  parsed_ion: ions.Ion,
+  elements: [Element],
+  settings: Settings,
+) -> Bool {
+  allows_charge(settings, parsed_ion.charge)
+    and is_prediction_of(cluster, parsed_ion.atoms, elements, Settings {
+      ..settings,
+      charge: parsed_ion.charge,
+    })
 }
 
 spec fn allows_charge(settings: Settings, charge: Int) -> Bool {
@@ -145,19 +156,19 @@ spec fn are_parts_of(
   }
 }
 
-// Whether this is what's left of an ion's lines, once they're merged and measured against the
+// Whether this is what's left of a spectrum's lines, once they're merged and measured against the
 // tallest of the merged peaks.
-spec fn is_cluster_of(cluster: Cluster, ion: Distribution, settings: Settings) -> Bool {
+spec fn is_cluster_of(cluster: Cluster, spectrum: Distribution, settings: Settings) -> Bool {
   instrument = Instrument { resolution: settings.resolution }
   any merged: List<Line> {
-    merging.is_merged_from(merged, ion.lines, instrument)
+    merging.is_merged_from(merged, spectrum.lines, instrument)
       and (every i in 1..merged.size { instrument.separates(merged[i - 1].mass, merged[i].mass) })
       and any tallest in merged {
         (every line in merged { not line.probability > tallest.probability })
           and identical(cluster.peaks, kept_peaks(merged, settings.cutoff, tallest.probability))
           and identical(
             cluster.discarded,
-            discarded_of(merged, settings.cutoff, tallest.probability, ion.pruned),
+            discarded_of(merged, settings.cutoff, tallest.probability, spectrum.pruned),
           )
       }
   }
