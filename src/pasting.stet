@@ -1,6 +1,6 @@
 // Takes the spaces out of a formula or an ion that was pasted, such as C8 H10 N4 O2.
 
-part pasting_rules
+part pasting_rules, pasting_lemmas
 
 import ./formula { Mistake, is_blank }
 
@@ -19,14 +19,14 @@ pub fn tidy(text: [u8]) -> List<u8> {
   (start, end) = inner_part(text)
   proof margin_adds_nothing(text, 0, start)
   proof margin_adds_nothing(text, end, text.size)
-  odd_gap = find_odd_gap(text)
+  mixed_counts_gap = find_mixed_counts_gap(text)
   var tidied = List<u8>()
   tidied.reserve(end - start)
   for at in start..end {
     invariant tidied == kept(text, at)
     invariant if not text.any(is_blank) { tidied == text[..at] }
 
-    if odd_gap == at or not is_spare_space(text, at) { tidied.push(text[at]) }
+    if mixed_counts_gap == at or not is_spare_space(text, at) { tidied.push(text[at]) }
   }
 
   tidied
@@ -48,7 +48,7 @@ pub fn locate(found: Mistake, text: [u8]) -> Mistake {
 fn end_of_kept(text: [u8], count: Int) -> Size {
   proved require 0 <= count <= all_kept(text).size
   claim result <= text.size and kept(text, result).size == count
-  claim result == 0 or is_kept(text, result - 1)
+  claim result == 0 or is_kept_byte(text, result - 1)
   claim every size in 0..result { kept(text, size).size < count }
   claim if not text.any(is_blank) { result == count }
   claim never panics
@@ -58,13 +58,13 @@ fn end_of_kept(text: [u8], count: Int) -> Size {
   (start, end) = inner_part(text)
   proof margin_adds_nothing(text, 0, start)
   proof margin_adds_nothing(text, end, text.size)
-  odd_gap = find_odd_gap(text)
+  mixed_counts_gap = find_mixed_counts_gap(text)
   var seen = 0
   for at in start..end {
     invariant seen == kept(text, at).size and seen < count
     invariant if not text.any(is_blank) { seen == at }
 
-    if odd_gap == at or not is_spare_space(text, at) { seen += 1 }
+    if mixed_counts_gap == at or not is_spare_space(text, at) { seen += 1 }
     if seen == count { return at + 1 }
   }
 
@@ -108,8 +108,8 @@ fn is_guess_to_join(before: u8, text: [u8], at: Size) -> Bool {
 
 // Returns the first gap between a symbol, label or group and its count, if another count touches
 // its own. The 2 in NaCl 2 H2O can't be taken for the chlorine's, though the 8 in C 8 H 10 is.
-fn find_odd_gap(text: [u8]) -> Size? {
-  claim every at in 0..text.size { (result == at) == is_odd_gap(text, at) }
+fn find_mixed_counts_gap(text: [u8]) -> Size? {
+  claim every at in 0..text.size { (result == at) == is_mixed_counts_gap(text, at) }
 
   var last = LastRead.other, first_gap: Size? = none, does_any_touch = false
   for at, byte in text {
