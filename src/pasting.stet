@@ -1,4 +1,9 @@
 // Takes the spaces out of a formula or an ion that was pasted, such as C8 H10 N4 O2.
+//
+// A gap is a run of spaces. It keeps its first space if closing it would be a guess, which is when:
+// - it splits a number or a symbol, as in C1 2 or C o
+// - it comes before a count that touches the next term, as in NaCl 2H2O
+// - the text has mixed counts, some touching and some not, and it's the first gap before one
 
 part pasting_rules, pasting_lemmas
 
@@ -16,17 +21,14 @@ pub fn tidy(text: [u8]) -> List<u8> {
   // Text with no blanks is read just as it is.
   claim if not text.any(is_blank) { result == text }
 
-  (start, end) = inner_part(text)
-  proof margin_adds_nothing(text, 0, start)
-  proof margin_adds_nothing(text, end, text.size)
-  mixed_counts_gap = find_mixed_counts_gap(text)
+  sieve = Sieve(text)
   var tidied = List<u8>()
-  tidied.reserve(end - start)
-  for at in start..end {
+  tidied.reserve(sieve.end - sieve.start)
+  for at in sieve.start..sieve.end {
     invariant tidied == kept(text, at)
     invariant if not text.any(is_blank) { tidied == text[..at] }
 
-    if mixed_counts_gap == at or not is_spare_space(text, at) { tidied.push(text[at]) }
+    if sieve.keeps(text, at) { tidied.push(text[at]) }
   }
 
   tidied
@@ -38,15 +40,35 @@ pub fn locate(found: Mistake, text: [u8]) -> Mistake {
   claim is_located(result, found, text)
   claim if not text.any(is_blank) { result == found }
 
-  end = end_of_kept(text, found.start + found.size)
-  start = if found.size == 0 { end } else { end_of_kept(text, found.start + 1) - 1 }
+  sieve = Sieve(text)
+  end = sieve.end_of_kept(text, found.start + found.size)
+  start = if found.size == 0 { end } else { sieve.end_of_kept(text, found.start + 1) - 1 }
   Mistake { kind: found.kind, start, size: end - start }
 }
 
-// Returns the size of the shortest start of the text that has `count` of the bytes that `tidy`
-// keeps.
-fn end_of_kept(text: [u8], count: Int) -> Size {
-  proved require 0 <= count <= all_kept(text).size
+// What has to be known of a whole text to tell which of its bytes are kept. None is kept outside
+// `start..end`.
+type Sieve { start: Size, end: Size, mixed_counts_gap: Size? }
+
+fn Sieve.new(text: [u8]) -> Sieve {
+  claim result.is_for(text)
+
+  (start, end) = inner_part(text)
+  proof margin_adds_nothing(text, 0, start)
+  proof margin_adds_nothing(text, end, text.size)
+  Sieve { start, end, mixed_counts_gap: find_mixed_counts_gap(text) }
+}
+
+fn Sieve.keeps(self, text: [u8], at: Size) -> Bool {
+  proved require @is_for(text) and @start <= at < @end
+  claim result == is_kept_byte(text, at)
+
+  text[at] != ' ' or @mixed_counts_gap == at or is_guess_to_join(text, at)
+}
+
+// Returns the size of the shortest start of the text that has `count` kept bytes.
+fn Sieve.end_of_kept(self, text: [u8], count: Int) -> Size {
+  proved require @is_for(text) and 0 <= count <= all_kept(text).size
   claim result <= text.size and kept(text, result).size == count
   claim result == 0 or is_kept_byte(text, result - 1)
   claim every size in 0..result { kept(text, size).size < count }
@@ -55,16 +77,12 @@ fn end_of_kept(text: [u8], count: Int) -> Size {
 
   if count == 0 { return 0 }
 
-  (start, end) = inner_part(text)
-  proof margin_adds_nothing(text, 0, start)
-  proof margin_adds_nothing(text, end, text.size)
-  mixed_counts_gap = find_mixed_counts_gap(text)
   var seen = 0
-  for at in start..end {
+  for at in @start..@end {
     invariant seen == kept(text, at).size and seen < count
     invariant if not text.any(is_blank) { seen == at }
 
-    if mixed_counts_gap == at or not is_spare_space(text, at) { seen += 1 }
+    if @keeps(text, at) { seen += 1 }
     if seen == count { return at + 1 }
   }
 
@@ -80,25 +98,21 @@ fn inner_part(text: [u8]) -> (Size, Size) {
   (text.skip(0, blanks), last + 1)
 }
 
-fn is_spare_space(text: [u8], at: Size) -> Bool {
+// Whether the bytes beside the space at `at` show that closing its gap would be a guess.
+fn is_guess_to_join(text: [u8], at: Size) -> Bool {
   require at < text.size
-  claim result == (text[at] == ' ' and not is_misleading(text, at))
+  claim if text[at] == ' ' { result == is_misleading(text, at) }
 
-  text[at] == ' ' and (at == 0 or not is_guess_to_join(text[at - 1], text, at))
-}
-
-// Whether closing the gap at `at` would change what the text seems to say. Only a gap's first space
-// can, so a long gap is scanned just once.
-fn is_guess_to_join(before: u8, text: [u8], at: Size) -> Bool {
-  require at < text.size
-
-  if before == ' ' { return false }
-  next = text.skip(at, spaces)
+  // Only a gap's first space is kept, so a long gap is scanned just once.
+  if at == 0 or text[at - 1] == ' ' { return false }
+  (before, next) = (text[at - 1], text.skip(at, spaces))
   match text.get(next) {
     // C o may be a slip for C O.
     some('a'..='z') => before.is_letter()
 
-    // CuSO4 5H2O doesn't have 45 oxygens, and the 2 in NaCl 2H2O isn't the chlorine's.
+    // CuSO4 5H2O doesn't have 45 oxygens, and the 2 in NaCl 2H2O isn't the chlorine's. A number
+    // that touches a term can't be an ion's charge, so the one byte before it shows whether it's a
+    // count.
     some('0'..='9') => before.is_digit()
       or (before is 'A'..='Z' | 'a'..='z' | ')' | ']'
         and text.get(text.skip(next, digits)) is some('A'..='Z' | '(' | '['))
@@ -108,6 +122,10 @@ fn is_guess_to_join(before: u8, text: [u8], at: Size) -> Bool {
 
 // Returns the first gap between a symbol, label or group and its count, if another count touches
 // its own. The 2 in NaCl 2 H2O can't be taken for the chlorine's, though the 8 in C 8 H 10 is.
+//
+// This looks at every number, so one byte isn't enough here: a `]` comes before the count in [2H]2,
+// and before the charge in [M]2+. So it follows the grammar. That only disagrees with
+// `is_guess_to_join` in misspelled text, such as [M 2H]+, where a change would blame another byte.
 fn find_mixed_counts_gap(text: [u8]) -> Size? {
   claim every at in 0..text.size { (result == at) == is_mixed_counts_gap(text, at) }
 

@@ -1,7 +1,16 @@
-// The steps from the rules for pasted text to the proofs in pasting_law.stet. All of it is proved,
-// so a reader needn't trust any of it.
+// The steps from the rules for pasted text to the claims in pasting.stet and pasting_law.stet. The
+// prover checks them, so a reader needn't.
 
 part of pasting
+
+// Whether this is the sieve that was made from this text.
+spec fn Sieve.is_for(self, text: [u8]) -> Bool {
+  @start <= @end <= text.size
+    and (every at in 0..text.size { is_in_margin(text, at) == (at < @start or at >= @end) })
+    and (every at in 0..text.size { (@mixed_counts_gap == at) == is_mixed_counts_gap(text, at) })
+    and (every at in 0..=@start { kept(text, at) == [] })
+    and kept(text, @end) == all_kept(text)
+}
 
 proof fn margin_adds_nothing(text: [u8], start: Int, end: Int) {
   require 0 <= start <= end <= text.size and every at in start..end { is_in_margin(text, at) }
