@@ -1,4 +1,4 @@
-fn isotope(mass: F64, abundance: F64) -> Isotope { Isotope { mass, abundance } }
+import ./tests/helpers { isotope }
 
 const made_up: [Element; 5] = [
   Element { symbol: "A", isotopes: [isotope(10.0, 0.5), isotope(11.0, 0.5)] },

@@ -3,10 +3,11 @@
 import random
 import ../isotopes { Settings, predict }
 import ../src/elements { Element, Isotope }
-import ./helpers { draw_counts, draw_resolution, formula_of, natural }
+import ./drawn_molecules { draw_molecule, draw_resolution, formula_of }
+import ./real_elements { real }
 
 // Expects each higher cutoff to give just the peaks of the lowest that reach it.
-fn expect_same_peaks(formula: Str, resolution: F64, cutoffs: [F64], elements: [Element] = natural) {
+fn expect_same_peaks(formula: Str, resolution: F64, cutoffs: [F64], elements: [Element] = real) {
   settings = Settings { charge: 0, resolution, cutoff: cutoffs[0] }
   all = predict(formula, elements, settings).peaks
   for cutoff in cutoffs[1..] {
@@ -37,18 +38,18 @@ test "a line that's faint enough to be pruned doesn't decide where the valleys a
 
 test "any small molecule has the same peaks at every cutoff that they reach" (seed: u64) {
   var rng = random.new(seed)
-  counts = draw_counts(edit rng, 5000.0)
-  resolution = draw_resolution(edit rng, counts)
-  expect_same_peaks(formula_of(counts), resolution, [0.0, 1e-8, 1e-4, 0.01, 0.5, 1.0])
+  molecule = draw_molecule(edit rng, 5000.0)
+  resolution = draw_resolution(edit rng, molecule)
+  expect_same_peaks(formula_of(molecule), resolution, [0.0, 1e-8, 1e-4, 0.01, 0.5, 1.0])
 }
 
 test "any small labeled molecule has the same peaks at every cutoff that they reach" (seed: u64) {
   var rng = random.new(seed)
-  counts = draw_counts(edit rng, 500.0)
+  molecule = draw_molecule(edit rng, 500.0)
   label = ["2H", "13C", "15N", "18O", "34S", "37Cl"][rng.below(6)]
   figure = ["5", "50", "98", "99.9"][rng.below(4)]
-  formula = "{formula_of(counts)}[{label}:{figure}%]{1 + rng.below(6)}"
-  expect_same_peaks(formula, draw_resolution(edit rng, counts), [0.0, 1e-8, 1e-4, 0.01, 0.5, 1.0])
+  formula = "{formula_of(molecule)}[{label}:{figure}%]{1 + rng.below(6)}"
+  expect_same_peaks(formula, draw_resolution(edit rng, molecule), [0.0, 1e-8, 1e-4, 0.01, 0.5, 1.0])
 }
 
 // Round numbers give exact ties, and here the peak of 49% at 397.25 was lost at 1e-4.
@@ -84,7 +85,7 @@ test "made-up elements have the same peaks at every cutoff, for all their ties" 
 
 test "the charge doesn't move the bins either, even at the limit of resolution" {
   settings = Settings { charge: 0, resolution: 5790.0, cutoff: 0.001 }
-  neutral = predict("C257H383N65O77S6", natural, settings).peaks
-  ion = predict("C257H383N65O77S6", natural, Settings { ..settings, charge: each(1, -1, 5) }).peaks
+  neutral = predict("C257H383N65O77S6", real, settings).peaks
+  ion = predict("C257H383N65O77S6", real, Settings { ..settings, charge: each(1, -1, 5) }).peaks
   expect ion.map(peak => peak.probability) == neutral.map(peak => peak.probability)
 }

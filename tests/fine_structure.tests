@@ -6,7 +6,8 @@
 import random
 import ../isotopes { Peak, Settings, predict }
 import ../src/elements { Isotope }
-import ./helpers { draw_counts, draw_resolution, formula_of, natural }
+import ./drawn_molecules { Atoms, draw_molecule, draw_resolution, formula_of }
+import ./real_elements { real }
 
 data TrueLine { mass: F64, probability: F64 }
 
@@ -32,10 +33,10 @@ fn multinomial(count: Int, isotopes: [Isotope]) -> List<TrueLine> {
   lines
 }
 
-fn true_lines(counts: [Int]) -> List<TrueLine> {
+fn true_lines(molecule: [Atoms]) -> List<TrueLine> {
   var lines: List<TrueLine> = [TrueLine { mass: 0.0, probability: 1.0 }]
-  for i, count in counts {
-    of_element = multinomial(count, natural[i].isotopes)
+  for atoms in molecule {
+    of_element = multinomial(atoms.count, atoms.element.isotopes)
     lines = lines.flat_map(line => of_element.map(other => TrueLine {
       mass: line.mass + other.mass,
       probability: line.probability * other.probability,
@@ -129,28 +130,28 @@ fn expect_weighted_centers(peaks: [Peak], lines: [TrueLine], resolution: F64) {
   }
 }
 
-fn expect_model(counts: [Int], resolution: F64) {
+fn expect_model(molecule: [Atoms], resolution: F64) {
   settings = Settings { charge: 0, resolution, cutoff: 0.0 }
-  peaks = predict(formula_of(counts), natural, settings).peaks
-  lines = true_lines(counts)
+  peaks = predict(formula_of(molecule), real, settings).peaks
+  lines = true_lines(molecule)
   expect_islands(peaks, lines, resolution)
   expect_strong_lines_apart(peaks, lines, resolution)
 }
 
 test "partly merged fine structure agrees with a list of every line" (seed: u64) {
   var rng = random.new(seed)
-  counts = draw_counts(edit rng, 5000.0)
-  expect_model(counts, draw_resolution(edit rng, counts))
+  molecule = draw_molecule(edit rng, 5000.0)
+  expect_model(molecule, draw_resolution(edit rng, molecule))
 }
 
 // A drawn resolution seldom comes this near the limit.
 test "a gap that's only just plain enough still parts two peaks" (seed: u64) {
   var rng = random.new(seed)
-  counts = draw_counts(edit rng, 500.0)
-  lines = true_lines(counts)
+  molecule = draw_molecule(edit rng, 500.0)
+  lines = true_lines(molecule)
   for _ in 0..20 {
     at = rng.below(lines.size - 1)
-    expect_model(counts, 1.07 * lines[at].mass / (lines[at + 1].mass - lines[at].mass))
+    expect_model(molecule, 1.07 * lines[at].mass / (lines[at + 1].mass - lines[at].mass))
   }
 }
 
@@ -162,6 +163,6 @@ test "the M+1 peak of HCN comes apart one isotope at a time" {
     (11_000.0, "28.00793 28.01425 28.01718"),
   )
 
-  peaks = predict("HCN", natural, Settings { charge: 0, resolution, cutoff: 1e-5 }).peaks
+  peaks = predict("HCN", real, Settings { charge: 0, resolution, cutoff: 1e-5 }).peaks
   expect peaks_between(peaks, 27.5, 28.5).map(peak => peak.mz.to_fixed(5)).join(" ") == expected
 }

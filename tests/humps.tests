@@ -1,9 +1,8 @@
 // What the instrument shows as one hump is one peak, and humps with a valley between stay apart.
 
 import ../isotopes { Cluster, Settings, predict }
-import ../src/elements { Element, Isotope }
-
-fn isotope(mass: F64, abundance: F64) -> Isotope { Isotope { mass, abundance } }
+import ../src/elements { Element }
+import ./helpers { isotope }
 
 const made_up: [Element; 3] = [
   Element { symbol: "A", isotopes: [isotope(10.0, 0.5), isotope(11.0, 0.5)] },
@@ -100,7 +99,7 @@ test "evenly spaced peaks that rise to one top and fall are one peak, whatever t
   }
 }
 
-// These give isotope peaks with fine structure, as a protein's elements do.
+// These are simpler than the real ones, but still give a protein's peaks a fine structure.
 const organic: [Element; 3] = [
   Element { symbol: "C", isotopes: [isotope(12.0, 0.9893), isotope(13.00335, 0.0107)] },
   Element { symbol: "N", isotopes: [isotope(14.00307, 0.99636), isotope(15.00011, 0.00364)] },

@@ -1,21 +1,11 @@
 // The owner's examples of ions, labels and pasted text.
 
 import ../isotopes { Cluster, Peak, Settings, predict, predict_ion }
-import ../src/elements { Element, Isotope }
-import ./helpers { natural }
+import ../src/elements { Element }
+import ./helpers { isotope }
+import ./real_elements { real }
 
-fn isotope(mass: F64, abundance: F64) -> Isotope { Isotope { mass, abundance } }
-
-const others: [Element; 7] = [
-  Element { symbol: "Na", isotopes: [isotope(22.98976928, 1.0)] },
-  Element {
-    symbol: "K",
-    isotopes: [
-      isotope(38.96370649, 0.932581),
-      isotope(39.96399817, 0.000117),
-      isotope(40.96182526, 0.067302),
-    ],
-  },
+const made_up: [Element; 5] = [
   Element { symbol: "A", isotopes: [isotope(10.0, 0.5), isotope(11.0, 0.5)] },
   Element { symbol: "M", isotopes: [isotope(5.0, 1.0)] },
   Element { symbol: "X", isotopes: [isotope(10.0, 0.5), isotope(11.0, 0.5)] },
@@ -29,7 +19,7 @@ const others: [Element; 7] = [
 const usual = Settings { charge: 0, resolution: 5000.0, cutoff: 0.001 }
 
 fn cluster(formula: Str, ion: Str? = none, settings: Settings = usual) -> Cluster {
-  elements = natural[..] + others[..]
+  elements = real[..] + made_up[..]
   if ion is some(text) {
     predict_ion(formula, text, elements, settings)
   } else {

@@ -3,7 +3,7 @@
 import random
 import ../isotopes { Problem, Settings, predict, predict_ion }
 import ../src/formula { Mistake }
-import ./helpers { natural }
+import ./real_elements { real }
 
 // Each kind of atom, in two spellings that mean the same.
 const kinds: [(Str, Str); 7] = [
@@ -66,7 +66,7 @@ test "an ion has exactly the peaks of its atoms written out, or lacks a loss" (s
   for (if_missing, lost) in losses {
     for kind, count in lost { atoms[kind] -= count }
     if atoms.any(count => count < 0) {
-      expect predict_ion(molecule.text, ion, natural, settings) fails :bad_ion(found)
+      expect predict_ion(molecule.text, ion, real, settings) fails :bad_ion(found)
         and found == if_missing
       return
     }
@@ -78,7 +78,7 @@ test "an ion has exactly the peaks of its atoms written out, or lacks a loss" (s
   }
 
   if by_hand.is_empty() {
-    expect predict_ion(molecule.text, ion, natural, settings) fails :bad_ion(Mistake {
+    expect predict_ion(molecule.text, ion, real, settings) fails :bad_ion(Mistake {
       kind: :no_atoms_left,
       ..,
     })
@@ -86,8 +86,8 @@ test "an ion has exactly the peaks of its atoms written out, or lacks a loss" (s
     return
   }
 
-  expect predict_ion(molecule.text, ion, natural, settings)
-    == predict(by_hand, natural, Settings { ..settings, charge })
+  expect predict_ion(molecule.text, ion, real, settings)
+    == predict(by_hand, real, Settings { ..settings, charge })
 }
 
 // The grammar of an ion with no groups, as what has just been read and what may come next.
@@ -221,7 +221,7 @@ test "a mistyped ion is blamed at the first character that can't belong" (seed: 
   for _ in 0..100 {
     ion = draw_typo(edit rng)
     misspelling = first_misspelling(ion)
-    _ = predict_ion("C9[13C:99.5%]Cl9", ion, natural, refused) catch problem {
+    _ = predict_ion("C9[13C:99.5%]Cl9", ion, real, refused) catch problem {
       :bad_ion(found) = problem else {
         expect problem == :bad_setting(:resolution) and misspelling is none
         continue
@@ -276,20 +276,20 @@ test "pasted text has the same peaks, or the same mistake in the same characters
     (pasted_formula, formula_places) = draw_pasted(edit rng, formula)
     (pasted_ion, ion_places) = draw_pasted(edit rng, ion)
 
-    cluster = predict_ion(formula, ion, natural, settings) catch problem {
+    cluster = predict_ion(formula, ion, real, settings) catch problem {
       expected = match problem {
         :bad_formula(found) => Problem.bad_formula(moved(found, formula_places))
         :bad_ion(found) => Problem.bad_ion(moved(found, ion_places))
         else => problem
       }
 
-      expect predict_ion(pasted_formula, pasted_ion, natural, settings) fails actual
+      expect predict_ion(pasted_formula, pasted_ion, real, settings) fails actual
         and actual == expected
       continue
     }
 
-    expect predict_ion(pasted_formula, pasted_ion, natural, settings) == cluster
-    expect predict(pasted_formula, natural, settings) == predict(formula, natural, settings)
+    expect predict_ion(pasted_formula, pasted_ion, real, settings) == cluster
+    expect predict(pasted_formula, real, settings) == predict(formula, real, settings)
   }
 }
 
@@ -349,16 +349,15 @@ test "spaces are refused just where a text writes its counts both ways" (seed: u
     ion.add(edit rng, ["]", written(1 + rng.below(2)), "-"])
 
     if molecule.mistake() is some(expected) {
-      expect predict(molecule.text, natural, settings) fails :bad_formula(found)
-        and found == expected
-      expect predict_ion(molecule.text, ion.text, natural, settings) fails :bad_formula(found)
+      expect predict(molecule.text, real, settings) fails :bad_formula(found) and found == expected
+      expect predict_ion(molecule.text, ion.text, real, settings) fails :bad_formula(found)
         and found == expected
     } else if ion.mistake() is some(expected) {
-      expect predict_ion(molecule.text, ion.text, natural, settings) fails :bad_ion(found)
+      expect predict_ion(molecule.text, ion.text, real, settings) fails :bad_ion(found)
         and found == expected
     } else {
-      expect predict_ion(molecule.text, ion.text, natural, settings)
-        == predict_ion(molecule.text.replace(" ", ""), ion.text.replace(" ", ""), natural, settings)
+      expect predict_ion(molecule.text, ion.text, real, settings)
+        == predict_ion(molecule.text.replace(" ", ""), ion.text.replace(" ", ""), real, settings)
     }
   }
 }

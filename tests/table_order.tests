@@ -3,10 +3,10 @@
 import random
 import ../isotopes { Cluster, Settings, predict, predict_ion }
 import ../src/elements { Element, Isotope }
-import ./helpers { metals, natural }
+import ./real_elements { carbon, copper, gold, hydrogen, tin }
 
 test "a close call goes the same way with the table reversed" {
-  rows = [natural[0], natural[1], metals[0], natural[7], metals[1]]
+  rows = [hydrogen, carbon, copper, tin, gold]
   settings = Settings { charge: 0, resolution: 789_945.0, cutoff: 0.01 }
   expected = predict("Cu2Au2Sn3C54H13", rows, settings)
   expect predict("Cu2Au2Sn3C54H13", rows.reversed(), settings) == expected

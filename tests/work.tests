@@ -2,14 +2,11 @@
 
 import random
 import ../isotopes { Cluster, Settings, predict }
-import ../src/elements { Element, Isotope }
-import ./helpers { metals, natural }
-
-const phosphorus = Element { symbol: "P", isotopes: [Isotope { mass: 30.973762, abundance: 1.0 }] }
+import ./real_elements { real }
 
 fn cluster(formula: Str, resolution: F64, work_limit: Int, cutoff: F64 = 0.01) -> Cluster {
   settings = Settings { charge: 1, resolution, cutoff, work_limit }
-  predict(formula, natural[..] + metals[..] + [phosphorus], settings)
+  predict(formula, real, settings)
 }
 
 fn expect_outline(found: Cluster, size: Int, first: F64, last: F64, tallest: (F64, F64)) {
@@ -88,9 +85,9 @@ test "nor a small molecule's" {
 test "nor any other formula's" (seed: u64) {
   set_time_limit(120s)
   var rng = random.new(seed), formula = ""
-  elements = natural[..] + metals[..]
+  symbols = ["H", "C", "N", "O", "S", "Cl", "Br", "Sn", "Cu", "Au", "Pd", "Mo"]
   for _ in 0..=rng.below(3) {
-    symbol = elements[rng.below(elements.size)].symbol.utf8_lossy()
+    symbol = symbols[rng.below(symbols.size)]
     formula.add("{symbol}{1 + rng.below(2 << rng.below(8))}")
   }
 
