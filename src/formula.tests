@@ -1,3 +1,5 @@
+import ../tests/helpers { quoted }
+
 const symbols: [Str; 6] = ["C", "Co", "H", "O", "P", "Uuo"]
 
 // Each element has these, so that only a label of 12 has no other isotope to take a rest.
@@ -71,16 +73,12 @@ test "a label goes wherever a symbol does" {
   expect outcome("[14C][13C][13C:9.50%]C[13C:09.5%]") == "C1 <13C 9.5>2 <13C 100>1 <14C 100>1"
 }
 
-// Returns the mistake's kind, where it starts and the bytes that it covers.
-fn blamed(text: Str) -> Text {
-  _ = read_formula(text) catch e {
-    return "{e.kind.name} {e.start} {text[e.start..e.start + e.size]}".trim()
-  }
-
+fn mistake_in(text: Str) -> Text {
+  _ = read_formula(text) catch found { return quoted(found, text) }
   "nothing"
 }
 
-test blamed {
+test mistake_in {
   "H[Co(CO)6]"                 => "unexpected_character 1 ["
   "H["                         => "unexpected_character 1 ["
   "H]"                         => "unexpected_character 1 ]"
@@ -114,7 +112,7 @@ test blamed {
 
 test "a label that stops short anywhere is blamed at its end" {
   size = each(2..12)
-  expect blamed("[13Co:99.5%]"[..size]) == "unexpected_end {size}"
+  expect mistake_in("[13Co:99.5%]"[..size]) == "unexpected_end {size}"
 }
 
 test "bytes that aren't text are mistakes too" {

@@ -1,4 +1,5 @@
 import ./elements { Isotope }
+import ../tests/helpers { quoted }
 
 const hydrogen: [Isotope; 2] = [
   Isotope { mass: 1.0, abundance: 0.9 },
@@ -11,14 +12,10 @@ fn all_elements() -> List<Element> {
   symbols.map(symbol => Element { symbol, isotopes: hydrogen })
 }
 
-fn blamed(text: Str, found: Mistake) -> Text {
-  "{found.kind.name} {found.start} {text[found.start..found.start + found.size]}".trim()
-}
-
 // Returns each term with its count, and the charge, or else the mistake.
 fn spelling(text: Str) -> Text {
   recipe = read_recipe(text, Composition(), all_elements()) catch found {
-    return blamed(text, found)
+    return quoted(found, text)
   }
 
   terms = recipe.terms.map(term => "{text[term.start..term.end]}*{term.times else -1}")
@@ -75,7 +72,7 @@ test "an ion that stops short anywhere is blamed at its end" {
 // Returns the ion's atoms, with a star for each label, or else the mistake.
 fn outcome(molecule: Str, text: Str) -> Text {
   ion = parse(text, formula.parse(molecule, all_elements()), all_elements()) catch found {
-    return blamed(text, found)
+    return quoted(found, text)
   }
 
   composition.kinds_in(ion.atoms)

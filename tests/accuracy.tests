@@ -12,7 +12,7 @@ fn tallest_of(truth: [TruePeak]) -> F64 {
 
 // Expects every true peak that reaches the cutoff, no others, and the rest counted as discarded.
 // `truth` is sorted by mass.
-fn expect_peaks(cluster: Cluster, truth: [TruePeak], cutoff: F64) {
+fn expect_truth(cluster: Cluster, truth: [TruePeak], cutoff: F64) {
   tallest = tallest_of(truth)
   least = cutoff * tallest
   var at = 0, left_out = 0.0
@@ -84,7 +84,7 @@ test "small molecules match a list of every choice of isotopes" (
   for (resolution, unit) in [(1e7, 0.001), (2000.0, 1.0), (10.0, 1e6)] {
     for cutoff in [0.0, 1e-9, 1e-3, 0.3] {
       cluster = predict(formula, elements, Settings { charge: 0, resolution, cutoff })
-      expect_peaks(cluster, grouped(lines, unit), cutoff)
+      expect_truth(cluster, grouped(lines, unit), cutoff)
     }
   }
 }
@@ -124,7 +124,7 @@ test "labeled molecules match a list of every choice of isotopes" (atoms: Labele
     for cutoff in [0.0, 1e-9, 1e-3, 0.3] {
       settings = Settings { charge: 0, resolution, cutoff }
       cluster = predict(formula, [Element { symbol: "X", isotopes }], settings)
-      expect_peaks(cluster, grouped(lines, unit), cutoff)
+      expect_truth(cluster, grouped(lines, unit), cutoff)
     }
   }
 }
@@ -161,13 +161,13 @@ test "a very large molecule keeps peaks whose every line is under the cutoff" {
   elements = [Element { symbol: "X", isotopes: xs }, Element { symbol: "Y", isotopes: ys }]
   for cutoff in [1.0, 0.1, 1e-4, 1e-12] {
     settings = Settings { charge: 0, resolution: 3e6, cutoff }
-    expect_peaks(predict("(X5Y3)10000Y", elements, settings), truth, cutoff)
+    expect_truth(predict("(X5Y3)10000Y", elements, settings), truth, cutoff)
   }
 
   // An instrument that can't separate whole daltons sees one peak, at the average mass.
   for resolution in [100.0, 1e4, 3e5, 9e5] {
     settings = Settings { charge: 0, resolution, cutoff: 1e-4 }
-    expect_peaks(predict("(X5Y3)10000Y", elements, settings), grouped(lines, 1e9), 1e-4)
+    expect_truth(predict("(X5Y3)10000Y", elements, settings), grouped(lines, 1e9), 1e-4)
   }
 }
 
@@ -186,7 +186,7 @@ test "a very large labeled molecule keeps its peaks" {
   for cutoff in [1.0, 0.1, 1e-4, 1e-12] {
     settings = Settings { charge: 0, resolution: 3e6, cutoff }
     formula = "[13X:98.5%]50000[13X:50%]1001X10"
-    expect_peaks(predict(formula, [Element { symbol: "X", isotopes: xs }], settings), truth, cutoff)
+    expect_truth(predict(formula, [Element { symbol: "X", isotopes: xs }], settings), truth, cutoff)
   }
 }
 

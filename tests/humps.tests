@@ -2,7 +2,8 @@
 
 import ../isotopes { Cluster, Settings, predict }
 import ../src/elements { Element }
-import ./helpers { isotope }
+import ./helpers { expect_peaks, isotope }
+import ./real_elements { tin }
 
 const made_up: [Element; 3] = [
   Element { symbol: "A", isotopes: [isotope(10.0, 0.5), isotope(11.0, 0.5)] },
@@ -44,6 +45,11 @@ test "a resolved cluster keeps all of its peaks" {
   peaks = rounded(cluster_of("A20", 300.0, 0.0))
   expect peaks.map(peak => peak.0) == List.filled_by(21, i => F64(200 + i))
   expect peaks[10] == (210.0, 0.176197)
+}
+
+test "tin has the shoulder that README.md gives" {
+  found = predict("Sn", [tin], Settings { charge: 0, resolution: 34.0, cutoff: 0.01 })
+  expect_peaks(found, [(118.39083, 0.9421), (123.90528, 0.0579)])
 }
 
 fn expect_one_peak(cluster: Cluster, mz: F64) {

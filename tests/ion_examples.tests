@@ -1,44 +1,8 @@
 // The owner's examples of ions, labels and pasted text.
 
-import ../isotopes { Cluster, Peak, Settings, predict, predict_ion }
-import ../src/elements { Element }
-import ./helpers { isotope }
-import ./real_elements { real }
-
-const made_up: [Element; 5] = [
-  Element { symbol: "A", isotopes: [isotope(10.0, 0.5), isotope(11.0, 0.5)] },
-  Element { symbol: "M", isotopes: [isotope(5.0, 1.0)] },
-  Element { symbol: "X", isotopes: [isotope(10.0, 0.5), isotope(11.0, 0.5)] },
-  Element { symbol: "Y", isotopes: [isotope(1.0, 1.0)] },
-  Element {
-    symbol: "Z",
-    isotopes: [isotope(20.0, 0.6), isotope(21.0, 0.1), isotope(22.0, 0.3), isotope(24.0, 0.0)],
-  },
-]
-
-const usual = Settings { charge: 0, resolution: 5000.0, cutoff: 0.001 }
-
-fn cluster(formula: Str, ion: Str? = none, settings: Settings = usual) -> Cluster {
-  elements = real[..] + made_up[..]
-  if ion is some(text) {
-    predict_ion(formula, text, elements, settings)
-  } else {
-    predict(formula, elements, settings)
-  }
-}
-
-fn is_at(peak: Peak, mz: F64, probability: F64) -> Bool {
-  peak.mz.is_near(mz, 1e-4) and peak.probability.is_near(probability, 1e-5)
-}
-
-fn expect_peaks(found: Cluster, expected: [(F64, F64)]) {
-  expect found.peaks.size == expected.size
-  for i, (mz, probability) in expected { expect is_at(found.peaks[i], mz, probability) }
-}
-
-fn tallest(found: Cluster) -> Peak {
-  found.peaks.max_by(peak => peak.probability) else panic("there's always a peak")
-}
+import ../isotopes { Settings, describe }
+import ./example_calls { blamed, cluster, usual }
+import ./helpers { expect_peaks, is_at, tallest }
 
 test "caffeine takes adducts" {
   caffeine = "C8H10N4O2"
@@ -117,19 +81,6 @@ test "labeled ubiquitin" {
   expect pure.peaks.size == 13 and is_at(tallest(pure), 867.83911, 0.17635)
 }
 
-// Returns which text the mistake is in, its kind, its first byte and its size.
-fn blamed(formula: Str, ion: Str?) -> Text {
-  _ = cluster(formula, ion) catch problem {
-    return match problem {
-      :bad_formula(found) => "formula {found.kind.name} {found.start} {found.size}"
-      :bad_ion(found) => "ion {found.kind.name} {found.start} {found.size}"
-      else => isotopes.describe(problem)
-    }
-  }
-
-  "nothing"
-}
-
 test blamed {
   "CCl4", "[M-H]-"                => "ion missing_atoms 2 2"
   "CCl4", "[M-2Cl-3Cl]+"          => "ion missing_atoms 6 4"
@@ -175,13 +126,8 @@ test "the work limit holds for an ion as for its formula" {
   too_little = Settings { ..enough, work_limit: 12 }
   expect cluster("A", "[3M]+", too_little) fails :too_much_work
   expect cluster("A3", none, Settings { ..too_little, charge: 1 }) fails :too_much_work
-  expect isotopes.describe(:too_much_work)
+  expect describe(:too_much_work)
     == "this needs more than the work limit: raise that, or lower the resolution"
-}
-
-test "tin has the shoulder that README.md gives" {
-  settings = Settings { charge: 0, resolution: 34.0, cutoff: 0.01 }
-  expect_peaks(cluster("Sn", none, settings), [(118.39083, 0.9421), (123.90528, 0.0579)])
 }
 
 test "pasted text has the peaks of the same text without its spaces" {
