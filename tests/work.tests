@@ -1,10 +1,11 @@
-// Lowering the resolution doesn't make a prediction much more work.
+// Lowering the resolution doesn't make a prediction much more work. That bound doesn't cover a
+// cutoff of 0, since the steps have to be the same at every cutoff, and are chosen for usual ones.
 
 import random
 import ../isotopes { Cluster, Settings, predict }
 import ./real_elements { real }
 
-fn cluster(formula: Str, resolution: F64, work_limit: Int, cutoff: F64 = 0.01) -> Cluster {
+fn cluster_within(formula: Str, resolution: F64, work_limit: Int, cutoff: F64 = 0.01) -> Cluster {
   settings = Settings { charge: 1, resolution, cutoff, work_limit }
   predict(formula, real, settings)
 }
@@ -20,29 +21,29 @@ fn expect_outline(found: Cluster, size: Int, first: F64, last: F64, tallest: (F6
 // The peaks are the owner's figures. Work limits stand in for times, at about 2e8 pairs a second.
 test "Sn48 is quick at an FT-ICR's resolution" {
   set_time_limit(120s)
-  found = cluster("Sn48", each(5e5, 6e5), 200_000_000)
+  found = cluster_within("Sn48", each(5e5, 6e5), 200_000_000)
   expect_outline(found, 91, 5653.3089, 5743.32967, (5698.31482, 0.02658))
 }
 
-test "so is Sn64" {
+test "Sn64 is quick at an FT-ICR's resolution" {
   set_time_limit(120s)
-  found = cluster("Sn64", 7e5, 400_000_000)
+  found = cluster_within("Sn64", 7e5, 400_000_000)
   expect_outline(found, 105, 7545.74582, 7649.77002, (7596.75321, 0.02301))
 }
 
-test "so is a palladium cluster" {
+test "a palladium cluster is quick at an FT-ICR's resolution" {
   set_time_limit(120s)
-  found = cluster("Pd84O42C56H84P42O224", 1e6, 400_000_000)
+  found = cluster_within("Pd84O42C56H84P42O224", 1e6, 400_000_000)
   expect_outline(found, 104, 15_202.16181, 15_305.16609, (15_252.16171, 0.02311))
 }
 
-test "so is a molybdenum cluster" {
+test "a molybdenum cluster is quick at an FT-ICR's resolution" {
   set_time_limit(120s)
-  expect cluster("Mo132O372C60H234", 4e5, 1_000_000_000).peaks.size == 163
+  expect cluster_within("Mo132O372C60H234", 4e5, 1_000_000_000).peaks.size == 163
 }
 
 fn is_within(work_limit: Int, formula: Str, resolution: F64, cutoff: F64) -> Bool {
-  _ = cluster(formula, resolution, work_limit, cutoff) catch problem {
+  _ = cluster_within(formula, resolution, work_limit, cutoff) catch problem {
     expect problem == :too_much_work
     return false
   }
@@ -78,11 +79,11 @@ test "lowering the resolution never triples a metal's work" {
   expect_steady_work(each("Sn8", "Sn12", "Sn16", "Pd16", "Pd24", "Mo12", "Mo20"), each(0.01, 1e-12))
 }
 
-test "nor a small molecule's" {
+test "lowering the resolution never triples a small molecule's work" {
   expect_steady_work(each("C8H10N4O2", "C60Br24Cl6", "Cu2Au2Sn3C54H13"), each(0.01, 1e-12))
 }
 
-test "nor any other formula's" (seed: u64) {
+test "lowering the resolution never triples a drawn formula's work" (seed: u64) {
   set_time_limit(120s)
   var rng = random.new(seed), formula = ""
   symbols = ["H", "C", "N", "O", "S", "Cl", "Br", "Sn", "Cu", "Au", "Pd", "Mo"]
