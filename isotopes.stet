@@ -3,14 +3,17 @@
 part src/prediction_rules, src/ion_law, src/pasting_law
 
 import ./src/composition { Atom, Composition, number_in }
-import ./src/convolution { Line, arithmetic_broke }
-import ./src/distribution { Allowance, Budget, Distribution, Part }
+import ./src/convolution { arithmetic_broke }
+import ./src/distribution { Allowance, Distribution, Part }
 import ./src/elements { Element, Flaw, Isotope, checked_isotopes, has_flaw, is_sound }
 import ./src/formula as parser { Mistake }
+import ./src/instrument { Instrument, gaps_add_up, max_blur }
 import ./src/ions
 import ./src/labels { labeled_isotopes }
-import ./src/merging { Instrument }
+import ./src/lines { Line }
+import ./src/merging
 import ./src/pasting { all_kept, is_located, tidy }
+import ./src/work { Budget }
 
 // In daltons, from CODATA 2022.
 export const electron_mass = 0.0005485799090441
@@ -264,7 +267,7 @@ fn spectrum_of(parts: [Part], settings: Settings) -> Distribution fails Problem 
   }
 
   convert_to_mz(edit spectrum.lines, settings.charge)
-  budget.spend(merging.work_of(spectrum.lines, instrument)) catch _ { fail :too_much_work }
+  budget.spend(work.of_merging(spectrum.lines, instrument)) catch _ { fail :too_much_work }
   spectrum
 }
 
@@ -295,7 +298,7 @@ fn lightest_mass(parts: [Part], charge: Int) -> F64 fails Problem {
 fn allowance_for(parts: [Part], width: F64, cutoff: F64) -> Allowance {
   deviation = parts.sum(part => F64(part.count) * variance(part.isotopes)).sqrt()
   least_tallest = 0.75 / (4.0 * deviation / width + 1.0)
-  Allowance { loss: pruning_margin * cutoff * least_tallest, blur: merging.max_blur * width }
+  Allowance { loss: pruning_margin * cutoff * least_tallest, blur: max_blur * width }
 }
 
 fn variance(isotopes: [Isotope]) -> F64 {

@@ -1,7 +1,6 @@
 // Finds the distribution of the sum of two masses. Nearly all of a prediction's time goes here.
 
-// One mass that a molecule or a part of it can have, and how likely that is.
-pub data Line { mass: F64, probability: F64 }
+import ./lines { Line }
 
 // The sums are collected in a window of this many bins, which is small enough to stay in the cache.
 const window_size = 4096

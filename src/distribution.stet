@@ -4,8 +4,10 @@
 // made of them. So no line is judged against the cutoff. Instead, the whole molecule gets one
 // allowance of error, which is shared out among the steps.
 
-import ./convolution { Line, convolve, square }
+import ./convolution { convolve, square }
 import ./elements { Isotope }
+import ./lines { Line }
+import ./work { Budget }
 
 // All of a molecule's atoms of one element. The isotopes are those from `checked_isotopes`.
 pub data Part { isotopes: List<Isotope>, count: Int } where count >= 1
@@ -34,24 +36,8 @@ fn Allowance.split(self, count: Int) -> Allowance {
   Allowance { loss: @loss / F64(count), blur: @blur / F64(count).sqrt() }
 }
 
-// How many more pairs of lines may be worked out, or none if there's no limit.
-pub data Budget { pairs_left: Int? = none }
-
-pub data OverBudget {}
-
-// A work limit of 0 means that there's no limit.
-pub fn Budget.of(work_limit: Int) -> Budget {
-  Budget { pairs_left: if work_limit == 0 { none } else { work_limit } }
-}
-
-pub fn Budget.spend(edit self, pairs: i128) fails OverBudget {
-  left = @pairs_left else return
-  if pairs > left { fail OverBudget {} }
-  @pairs_left = left - Int(pairs)
-}
-
 pub fn of_molecule(parts: [Part], allowance: Allowance, edit budget: Budget) -> Distribution {
-  claim if old budget.pairs_left is none { succeeds and budget.pairs_left is none }
+  claim if old budget.left is none { succeeds and budget.left is none }
 
   // A part takes at most two steps for each bit of its count, including the one that joins it on.
   each_step = allowance.split(parts.sum(part => 2 * part.count.bit_width()))
@@ -67,7 +53,7 @@ pub fn of_molecule(parts: [Part], allowance: Allowance, edit budget: Budget) -> 
 }
 
 fn of_part(part: Part, each_step: Allowance, edit budget: Budget) -> Distribution {
-  claim if old budget.pairs_left is none { succeeds and budget.pairs_left is none }
+  claim if old budget.left is none { succeeds and budget.left is none }
 
   atom = Distribution {
     lines: part.isotopes.map(isotope => Line {
@@ -99,7 +85,7 @@ fn doubled(
   allowance: Allowance,
   edit budget: Budget,
 ) -> Distribution {
-  claim if old budget.pairs_left is none { succeeds and budget.pairs_left is none }
+  claim if old budget.left is none { succeeds and budget.left is none }
 
   added = count - count / 2
   cost_of_squaring = F64(piece.bulk()).powi(2)
@@ -129,7 +115,7 @@ fn combine(
   allowance: Allowance,
   edit budget: Budget,
 ) -> Distribution {
-  claim if old budget.pairs_left is none { succeeds and budget.pairs_left is none }
+  claim if old budget.left is none { succeeds and budget.left is none }
 
   // This comes first, so that a step that's far too large fails without being started.
   budget.spend(i128(a.lines.size) * i128(b.lines.size))
@@ -137,7 +123,7 @@ fn combine(
 }
 
 fn squared(piece: Distribution, allowance: Allowance, edit budget: Budget) -> Distribution {
-  claim if old budget.pairs_left is none { succeeds and budget.pairs_left is none }
+  claim if old budget.left is none { succeeds and budget.left is none }
 
   budget.spend(i128(piece.lines.size) * i128(piece.lines.size + 1) / 2)
   finish_step(square(piece.lines, allowance.blur), piece.pruned, piece.pruned, allowance.loss)

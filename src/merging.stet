@@ -12,31 +12,8 @@
 
 part merging_rules
 
-import ./convolution { Line }
-
-pub data Instrument { resolution: F64 }
-
-// How far the lines may be from their true masses, as a fraction of a peak's width.
-pub const max_blur = 1.0 / 16.0
-
-// Lets a gap of exactly one width count as one, though its masses were rounded.
-const rounding_slack = 1e-14
-
-// Returns the smallest gap above `mass` that the instrument can separate.
-pub fn Instrument.width_at(self, mass: F64) -> F64 { mass * (1.0 / @resolution - rounding_slack) }
-
-pub fn Instrument.separates(self, lighter: F64, heavier: F64) -> Bool {
-  // A gap of m/R is separated, and one that's narrower by more than rounding isn't.
-  claim if 1e-20 <= lighter <= heavier <= 1e20 and @is_valid() {
-    if result {
-      heavier - lighter >= lighter / @resolution - 2e-14 * lighter
-    } else {
-      heavier - lighter < lighter / @resolution
-    }
-  }
-
-  heavier - lighter >= @width_at(lighter)
-}
+import ./instrument { Instrument, are_apart, max_blur, wider_gap_is_separated }
+import ./lines { Line, is_total_of, total_of }
 
 // Returns the peaks that the instrument shows, each at the weighted center of a run of the lines.
 // Both lists are sorted by mass.
@@ -59,22 +36,6 @@ pub fn merge(lines: [Line], instrument: Instrument) -> List<Line> {
   }
 
   peaks
-}
-
-// A line costs far more to work out than to compare with a neighbor, and it may have over a hundred
-// within a width. If each of those counted in full, a lower resolution would seem many times the
-// work of a higher one that takes longer.
-const close_pairs_per_unit = 32
-
-// Returns what merging counts toward the work limit. That goes by the pairs of lines that are too
-// close to separate, since most of its time goes on those.
-pub fn work_of(lines: [Line], instrument: Instrument) -> i128 {
-  var pairs: i128 = 0
-  for at, line in lines {
-    pairs += at - lines[..at].partition_point(other => instrument.separates(other.mass, line.mass))
-  }
-
-  (pairs + close_pairs_per_unit - 1) / close_pairs_per_unit
 }
 
 // Made-up elements give heights and distances that are exactly equal. Rounding and pruning would
@@ -379,10 +340,6 @@ fn lines_near(lines: [Line], at: Size, radius: F64) -> (Size, Size) {
 
 fn distance(lines: [Line], a: Size, b: Size) -> F64 { (lines[a].mass - lines[b].mass).abs() }
 
-fn are_apart(lines: [Line], a: Size, b: Size, instrument: Instrument) -> Bool {
-  instrument.separates(lines[min(a, b)].mass, lines[max(a, b)].mass)
-}
-
 // A line stands alone if the lines within a width, on each side, are under this fraction of it.
 const faint_fraction = 1.0 / 8.0
 
@@ -534,18 +491,4 @@ fn gather(lines: [Line], is_start: [Bool], instrument: Instrument) -> List<Line>
   }
 
   peaks
-}
-
-// Returns one line with all the probability of a run, at its weighted center.
-fn total_of(run: [Line]) -> Line {
-  require not run.is_empty()
-  claim is_total_of(result, run)
-
-  (lightest, heaviest) = (run[0].mass, run[run.size - 1].mass)
-  probability = run.sum(line => line.probability)
-  center = lightest + run.sum(line => (line.mass - lightest) * (line.probability / probability))
-
-  // Rounding mustn't take the center past an end of the run, and so narrow the gap beside it.
-  mass = if center > heaviest { heaviest } else if center >= lightest { center } else { lightest }
-  Line { mass, probability }
 }

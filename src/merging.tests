@@ -1,12 +1,12 @@
 import random
 
 // At this resolution, a peak near mass 1000 is 1 wide.
-const instrument = Instrument { resolution: 1000.0 }
+const spectrometer = Instrument { resolution: 1000.0 }
 
 // Takes each line's distance from 1000 and its weight, and returns the peaks in the same terms.
 fn merged(rows: [(F64, F64)]) -> List<(F64, F64)> {
   lines = rows.map(((offset, probability)) => Line { mass: 1000.0 + offset, probability })
-  merge(lines, instrument)
+  merge(lines, spectrometer)
     .map(peak => ((peak.mass - 1000.0).round_to(6), peak.probability.round_to(6)))
 }
 
@@ -28,7 +28,7 @@ test "peaks are wider at higher masses" {
 
 test "a gap of exactly one width isn't lost to rounding" {
   lines = [Line { mass: 100.0, probability: 0.5 }, Line { mass: 100.1, probability: 0.5 }]
-  expect merge(lines, instrument) == lines
+  expect merge(lines, spectrometer) == lines
 }
 
 test "faint lines don't bridge two peaks" {
@@ -45,7 +45,7 @@ test "a drowned line counts toward the peak whose slope it's on" {
     probability,
   })
 
-  expect merge(lines, instrument).map(peak => peak.probability) == [1.0 + 1e-3, 1.0 + 1e-10]
+  expect merge(lines, spectrometer).map(peak => peak.probability) == [1.0 + 1e-3, 1.0 + 1e-10]
 }
 
 test "a weaker line between two peaks joins one, and leaves them apart" {
@@ -131,7 +131,7 @@ test "peaks that can be separated stay apart when their fringes touch" {
 
 test "humps whose centers are under a width apart are merged" {
   groups = [0.0, 1.1, 1.5].map(offset => Line { mass: 1000.0 + offset, probability: 1.0 })
-  expect gather(groups, [true; 3], instrument).size == 2
+  expect gather(groups, [true; 3], spectrometer).size == 2
   expect merged([(0.0, 4.0), (0.3, 3.0), (0.8, 3.0), (1.1, 4.0)]) == [(0.55, 14.0)]
 }
 
@@ -151,7 +151,7 @@ fn drawn_lines(draws: [(Gap, Halvings)], start: F64) -> List<Line> {
 
 test "merging keeps the total and the mean" (draws: List<(Gap, Halvings)>) {
   lines = drawn_lines(draws, 1000.0)
-  peaks = merge(lines, instrument)
+  peaks = merge(lines, spectrometer)
   total = lines.sum(line => line.probability)
   moment = lines.sum(line => line.probability * line.mass)
   expect peaks.sum(peak => peak.probability).is_near(total, total * 1e-12)
@@ -165,11 +165,11 @@ test "nothing merges across an empty gap of a width" (
 ) {
   left = drawn_lines(first, 1000.0)
   right = drawn_lines(second, (left.last()?.mass else 1000.0) * 1.001)
-  expect merge(left + right, instrument) == merge(left, instrument) + merge(right, instrument)
+  expect merge(left + right, spectrometer) == merge(left, spectrometer) + merge(right, spectrometer)
 }
 
 test "lines that all lie within a width are one peak" (draws: List<(Gap, Halvings)>) {
   lines = drawn_lines(draws, 1000.0)
     .map(line => Line { ..line, mass: 1000.0 + line.mass.floor_mod(0.99) })
-  expect merge(lines.sorted_by(line => line.mass), instrument).size == min(lines.size, 1)
+  expect merge(lines.sorted_by(line => line.mass), spectrometer).size == min(lines.size, 1)
 }

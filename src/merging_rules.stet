@@ -28,20 +28,6 @@ spec fn is_peak_of(
       or is_unbroken(lines, start, end, instrument))
 }
 
-// Whether a peak has all of a run's probability, and is at its weighted center. It's never outside
-// the run, even if the center rounds that way.
-spec fn is_total_of(peak: Line, run: [Line]) -> Bool {
-  require run.size > 0
-
-  (low, high) = (run[0].mass, run[run.size - 1].mass)
-  total = run.sum(line => line.probability)
-  center = low + run.sum(line => (line.mass - low) * (line.probability / total))
-  identical(peak.probability, total)
-    and (not low <= center <= high or peak.mass == center)
-    and (not low <= high or low <= peak.mass <= high)
-    and (not (low > 0.0 and high > 0.0) or peak.mass > 0.0)
-}
-
 // Whether each of these lines is too close to the next for the instrument to separate them.
 spec fn is_unbroken(lines: [Line], start: Int, end: Int, instrument: Instrument) -> Bool {
   require 0 <= start and end <= lines.size
@@ -56,8 +42,6 @@ spec fn is_in_order(lines: [Line]) -> Bool {
 }
 
 spec fn Hump.is_within(self, size: Int) -> Bool { @first <= @top <= @last < size }
-
-pub spec fn Instrument.is_valid(self) -> Bool { 1.0 <= @resolution <= 1e12 }
 
 spec fn is_within_a_width(lines: [Line], instrument: Instrument) -> Bool {
   lines.size > 0
@@ -95,37 +79,5 @@ proof fn close_peaks_have_no_gap(
 
   if instrument.is_valid() and is_in_order(lines) {
     wider_gap_is_separated(left.mass, lines[cut - 1].mass, lines[cut].mass, right.mass, instrument)
-  }
-}
-
-proof fn wider_gap_is_separated(
-  lower: F64,
-  low: F64,
-  high: F64,
-  higher: F64,
-  instrument: Instrument,
-) {
-  require instrument.is_valid(),
-    lower <= low <= higher,
-    lower <= high <= higher,
-    lower.is_finite(),
-    higher.is_finite()
-  claim if instrument.separates(low, high) { instrument.separates(lower, higher) }
-
-  prove 0.0 < 1.0 / instrument.resolution - rounding_slack <= 1.0
-  prove instrument.width_at(lower) <= instrument.width_at(low)
-  prove high - low <= higher - low
-  prove higher - low <= higher - lower
-}
-
-pub proof fn gaps_add_up(low: F64, middle: F64, high: F64, instrument: Instrument) {
-  require instrument.is_valid(), low > 0.0, instrument.separates(middle, high)
-  claim if instrument.separates(low, middle) { instrument.separates(low, high) }
-
-  if instrument.separates(low, middle) {
-    prove 0.0 < 1.0 / instrument.resolution - rounding_slack <= 1.0
-    prove instrument.width_at(low) >= 0.0
-    prove high >= middle
-    prove high - low >= middle - low
   }
 }

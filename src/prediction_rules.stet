@@ -229,7 +229,7 @@ proof fn kept_peaks_are_separated(
     rest = merged[..merged.size - 1]
     kept_peaks_are_separated(rest, cutoff, tallest, instrument)
     if kept_peaks(rest, cutoff, tallest).last() is some(before) and before.mz > 0.0 {
-      merging.gaps_add_up(before.mz, rest[rest.size - 1].mass, merged[rest.size].mass, instrument)
+      gaps_add_up(before.mz, rest[rest.size - 1].mass, merged[rest.size].mass, instrument)
     }
   }
 }
