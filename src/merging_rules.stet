@@ -41,8 +41,6 @@ spec fn is_in_order(lines: [Line]) -> Bool {
   }
 }
 
-spec fn Hump.is_within(self, size: Int) -> Bool { @first <= @top <= @last < size }
-
 spec fn is_within_a_width(lines: [Line], instrument: Instrument) -> Bool {
   lines.size > 0
     and instrument.is_valid()
