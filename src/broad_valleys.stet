@@ -2,6 +2,21 @@
 
 part of valleys
 
+// Returns whether each line is the first one after a broad valley, or the first of all. It cuts the
+// lines into humps at every dip, and then joins those that are only ripples.
+fn part_at_broad_valleys(lines: [Line], signals: [Signal], instrument: Instrument) -> List<Bool> {
+  require signals.size == lines.size
+  claim result.size == lines.size
+
+  humps = find_humps(lines, signals)
+  var is_parted = List.filled(lines.size, false)
+  for at, is_joined in join_ripples(lines, humps, instrument) {
+    is_parted[humps[at].first] = not is_joined
+  }
+
+  is_parted
+}
+
 // The lines between two dips in the signal. `first`, `last` and `top` are indexes of lines.
 type Hump { first: Size, last: Size, top: Size, top_height: F64 }
 
@@ -99,7 +114,11 @@ const close_up = 1.0 / 4.0
 
 // Seen close up, a peak is in a valley if it's under this fraction of the peaks on both sides. The
 // margin is for the uneven way that fine structure falls into bins.
-const valley_fraction = 7.0 / 8.0
+const close_up_valley_fraction = 7.0 / 8.0
+
+// Moving a triangle by some fraction of its width changes its height anywhere by at most that
+// fraction of its top. So blurring a peak can dent the signal by this fraction of that peak.
+const max_dent = max_blur
 
 // Whether there's a valley between two lines that are the tops of humps.
 //
@@ -116,12 +135,12 @@ fn has_valley(lines: [Line], start: Size, end: Size, instrument: Instrument) -> 
   first = strongest_near(lines, start, width / 2.0)
   last = strongest_near(lines, end, width / 2.0)
   weaker = min(height_at(lines, first, narrow), height_at(lines, last, narrow))
-  of_peaks = Level { width: narrow, height: valley_fraction * weaker, climb: narrow }
+  of_peaks = Level { width: narrow, height: close_up_valley_fraction * weaker, climb: narrow }
   if has_gap(lines, first, last, of_peaks, instrument) { return true }
 
   // The signal shows a shallower valley, if it's deeper than blurring a peak could explain.
   lower = min(height_at(lines, start, width), height_at(lines, end, width))
-  of_signal = Level { width, height: lower - max_blur * weaker, climb: 0.0 }
+  of_signal = Level { width, height: lower - max_dent * weaker, climb: 0.0 }
   has_gap(lines, start, end, of_signal, instrument)
 }
 

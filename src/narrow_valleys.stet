@@ -2,16 +2,31 @@
 
 part of valleys
 
+// Adds a cut at each narrow valley, searching each run of lines between two cuts alone.
+fn part_at_narrow_valleys(edit is_parted: [Bool], lines: [Line], instrument: Instrument) {
+  require is_parted.size == lines.size
+
+  var first = 0
+  for at in 0..lines.size {
+    if at + 1 < lines.size and not is_parted[at + 1] { continue }
+    for cut in narrow_valleys(lines[first..at + 1], instrument) { is_parted[first + cut] = true }
+    first = at + 1
+  }
+}
+
+// Bells are slow to add up, so the lines in each cell share one. A cell is this fraction of a
+// width.
+const cell_widths = 1.0 / 16.0
+
 // A valley that's under a width across may have no line in it, so this looks at the signal between
 // a run's lines. Returns the first line after each such valley.
 fn narrow_valleys(run: [Line], instrument: Instrument) -> List<Size> {
   require not run.is_empty()
   claim every cut in result { cut < run.size }
 
-  // Bells are slow to add up, so the lines in each 16th of a width share one. Those cells are
-  // counted from the run's center, since pruning would move its ends.
+  // The cells are counted from the run's center, since pruning would move its ends.
   center = total_of(run).mass
-  cells = run.map(line => ((line.mass / center).ln() * instrument.resolution / max_blur).round())
+  cells = run.map(line => ((line.mass / center).ln() * instrument.resolution / cell_widths).round())
   var bells = List<Line>(), firsts = List<Size>(), first = 0
   for at in 0..run.size {
     if at + 1 < run.size and cells[at + 1] == cells[at] { continue }
@@ -26,6 +41,10 @@ fn narrow_valleys(run: [Line], instrument: Instrument) -> List<Size> {
 // How many times the signal is looked at in a gap that's a width across.
 const looks_per_width = 8
 
+// A dip is a valley if its floor is under this fraction of the tops on both sides. That's well
+// clear of the ripples that bells give in an even row.
+const deep_dip_fraction = 7.0 / 8.0
+
 // Returns the first line after each place where the lines' bells dip far enough to be a valley.
 fn deep_dips(lines: [Line], instrument: Instrument) -> List<Size> {
   claim every dip in result { dip < lines.size }
@@ -38,7 +57,7 @@ fn deep_dips(lines: [Line], instrument: Instrument) -> List<Size> {
     looks = (widths * F64(looks_per_width)).ceil().to_int_clamped(1, looks_per_width)
     for look in 0..looks {
       height = bells_at(lines, low + gap * (F64(look) + 0.5) / F64(looks), instrument)
-      is_past_dip = floor < valley_fraction * min(top, height)
+      is_past_dip = floor < deep_dip_fraction * min(top, height)
       if is_past_dip { dips.push(after_floor) }
       if is_past_dip or height > top { (top, floor) = (height, height) }
       if exceeds(floor, height) { (floor, after_floor) = (height, at) }

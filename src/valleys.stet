@@ -37,6 +37,7 @@ pub fn find_starts(lines: [Line], instrument: Instrument) -> List<Bool> {
   is_start
 }
 
+// Returns whether each line of a row with no empty gap is the first one of a peak.
 fn starts_in_row(lines: [Line], instrument: Instrument) -> List<Bool> {
   require not lines.is_empty()
   claim result.size == lines.size
@@ -44,41 +45,47 @@ fn starts_in_row(lines: [Line], instrument: Instrument) -> List<Bool> {
   // Most rows are too narrow to have a valley.
   if not are_apart(lines, 0, lines.size - 1, instrument) { return List.filled(lines.size, false) }
 
-  // A visible line's foot is the first of the drowned lines that lead up to it, or else itself.
-  var visible = List<Line>(), signals = List<Signal>(), feet = List<Size>(), foot = 0
-  for at, line in lines {
-    signal = signal_at(lines, at, instrument)
+  // Pruning may or may not have taken a drowned line, so the passes only look at the others.
+  visible = visible_in(lines, instrument)
+
+  // The first pass finds most valleys, by looking at the signal where there's a line.
+  var is_parted = part_at_broad_valleys(visible.lines, visible.signals, instrument)
+
+  // It can miss or misplace the slight dip between two lines that are only just apart.
+  part_close_pairs(edit is_parted, visible.lines, visible.signals, instrument)
+
+  // Neither of those sees a valley with no line in it, so the last searches each run that's left.
+  part_at_narrow_valleys(edit is_parted, visible.lines, instrument)
+
+  // `is_parted` says which visible lines start a peak. In the row, it starts at that line's foot.
+  var is_start = List.filled(lines.size, false)
+  for at, foot in visible.feet { is_start[foot] = is_parted[at] }
+  is_start
+}
+
+// The lines of a row that aren't drowned, with the signal at each. A line's foot is an index in the
+// row. It's the first of the drowned lines that lead up to that line, or else the line itself.
+type Visible { lines: List<Line> = [], signals: List<Signal> = [], feet: List<Size> = [] }
+
+fn visible_in(row: [Line], instrument: Instrument) -> Visible {
+  claim result.lines.size == result.signals.size == result.feet.size
+  claim every foot in result.feet { foot < row.size }
+
+  var visible = Visible {}, foot = 0
+  for at, line in row {
+    signal = signal_at(row, at, instrument)
     if is_drowned(line, signal) {
       if not exceeds(signal.weight_after, signal.weight_before) { foot = at + 1 }
       continue
     }
 
-    visible.push(line)
-    signals.push(signal)
-    feet.push(foot)
+    visible.lines.push(line)
+    visible.signals.push(signal)
+    visible.feet.push(foot)
     foot = at + 1
   }
 
-  humps = find_humps(visible, signals)
-  var is_parted = List.filled(visible.size, false)
-  for at, is_joined in join_ripples(visible, humps, instrument) {
-    is_parted[humps[at].first] = not is_joined
-  }
-
-  part_close_pairs(edit is_parted, visible, signals, instrument)
-
-  var is_start = List.filled(lines.size, false), first = 0
-  for at in 0..visible.size {
-    if at + 1 < visible.size and not is_parted[at + 1] { continue }
-    is_start[feet[first]] = true
-    for cut in narrow_valleys(visible[first..at + 1], instrument) {
-      is_start[feet[first + cut]] = true
-    }
-
-    first = at + 1
-  }
-
-  is_start
+  visible
 }
 
 // A line is drowned if it's under this fraction of the lines within a width of it, on each side.
