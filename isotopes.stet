@@ -2,8 +2,8 @@
 
 part src/prediction_rules, src/ion_law, src/pasting_law
 
+import ./src/arithmetic { arithmetic_broke }
 import ./src/composition { Atom, Composition, number_in }
-import ./src/convolution { arithmetic_broke }
 import ./src/distribution { Allowance, Distribution, Part }
 import ./src/elements { Element, Flaw, Isotope, checked_isotopes, has_flaw, is_sound }
 import ./src/formula as parser { Mistake }

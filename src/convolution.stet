@@ -1,5 +1,6 @@
 // Finds the distribution of the sum of two masses. Nearly all of a prediction's time goes here.
 
+import ./arithmetic { arithmetic_broke }
 import ./lines { Line }
 
 // The sums are collected in a window of this many bins, which is small enough to stay in the cache.
@@ -91,10 +92,6 @@ fn sums_of(rows: [Line], columns: [Line], bin_width: F64, is_square: Bool) -> Li
   if not sums.is_sorted_by(line => line.mass) { sums.sort_by(line => line.mass) }
   sums
 }
-
-// The library's only panic. The limits on masses and settings are meant to keep every number far
-// from overflowing or vanishing, but that's only tested.
-pub fn arithmetic_broke(what: Str) -> never { panic("{what}") }
 
 spec fn Cursor.is_at(self, rows: [Line], columns: [Line]) -> Bool {
   @row < rows.size

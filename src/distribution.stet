@@ -1,4 +1,5 @@
-// Builds a molecule's distribution of masses from its atoms', by repeated squaring.
+// Builds a molecule's distribution of masses from its atoms'. It doubles each kind of atom up to
+// its count, by squaring or by adding atoms one at a time, and then combines the kinds.
 //
 // A large molecule has far too many lines to list, and each may be tiny even where a tall peak is
 // made of them. So no line is judged against the cutoff. Instead, the whole molecule gets one
@@ -9,7 +10,8 @@ import ./elements { Isotope }
 import ./lines { Line }
 import ./work { Budget }
 
-// All of a molecule's atoms of one element. The isotopes are those from `checked_isotopes`.
+// All of a molecule's atoms of one kind, which is a bare element or a label. The isotopes are
+// lightest first, and their abundances add up to 1.
 pub data Part { isotopes: List<Isotope>, count: Int } where count >= 1
 
 // The lines are sorted by mass. Their probabilities and `pruned` add up to 1.
@@ -64,7 +66,7 @@ fn of_part(part: Part, each_step: Allowance, edit budget: Budget) -> Distributio
 
   var piece = copy atom
   for bit in reverse 0..part.count.bit_width() - 1 {
-    // This piece will be squared `bit` more times, and each squaring doubles its error.
+    // This piece will be doubled `bit` more times, and each of those may double its error.
     allowance = each_step.split(1 << bit)
     piece = doubled(piece, part.count >> bit, atom, allowance, edit budget)
   }
