@@ -37,7 +37,7 @@ pub fn find_starts(lines: [Line], instrument: Instrument) -> List<Bool> {
   is_start
 }
 
-// Returns whether each line of a row with no empty gap is the first one of a peak.
+// The same, for one row. Its first line always starts a peak, so that one may be marked either way.
 fn starts_in_row(lines: [Line], instrument: Instrument) -> List<Bool> {
   require not lines.is_empty()
   claim result.size == lines.size
@@ -57,7 +57,7 @@ fn starts_in_row(lines: [Line], instrument: Instrument) -> List<Bool> {
   // Neither of those sees a valley with no line in it, so the last searches each run that's left.
   part_at_narrow_valleys(edit is_parted, visible.lines, instrument)
 
-  // `is_parted` says which visible lines start a peak. In the row, it starts at that line's foot.
+  // `is_parted` goes by the visible lines. In the row, each cut is made at that line's foot.
   var is_start = List.filled(lines.size, false)
   for at, foot in visible.feet { is_start[foot] = is_parted[at] }
   is_start
