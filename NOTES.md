@@ -23,6 +23,8 @@ These are the ones that neither SPEC.md nor README.md gives.
 - Of two peaks, the lighter one's mass sets the width m/R. So R = 100 just separates 100 from 101.
 - A shoulder is a peak of its own, in spite of rule 3, if it's over m/R from a taller line and the line
   between them is under 7/8 of it.
+- A broad valley has to be a few percent deep, and one that's under m/R across has to be between an
+  eighth and a fifth.
 - The floor of a valley is never a peak of its own. It's cut at about its lowest point, and each part
   counts toward the hump on its side. An exactly level floor may go mostly to one side.
 - Two lines that are from 1 to 1.25 m/R apart are cut halfway, if what's within m/R of each, on either
@@ -30,7 +32,7 @@ These are the ones that neither SPEC.md nor README.md gives.
 - A line under a millionth of the lines within m/R on each side has no say in where the valleys are.
   It counts toward the peak whose slope it's on.
 - In finding valleys, heights or distances within a part in 100,000 are a tie, which the lighter side wins.
-- A peak's height is its total probability, so an unresolved hump counts by its area.
+  So an exact tie, such as made-up elements give, goes the same way at every cutoff.
 - A peak that's under the cutoff by two parts in a million or less is kept too.
 - With a cutoff of 0, only probabilities under about 1e-308 are lost, and `discarded` is 0.
 
@@ -51,6 +53,8 @@ These are the ones that neither SPEC.md nor README.md gives.
 - In an ion, the spelling comes first, then the limit on atoms, then the losses.
 - A label is read from the left, so an unknown element in it comes before a later misspelling. Once it's
   spelled right, its isotope is checked, then its figure, then that there's an isotope to take the rest.
+- An unclosed group is met at the end of the formula, and the innermost is blamed.
+- Too many atoms in a formula are blamed on the symbol, label or group, with its count, that passes the limit.
 - A `[` with no digit after it is blamed itself, in a formula and in an ion's term, as in `[M+[Fe]]+`.
 - Of the spaces that can't be ignored, the first is blamed.
 - In telling whether misspelled text also writes its counts both ways, a number is only a count if it
@@ -60,11 +64,6 @@ These are the ones that neither SPEC.md nor README.md gives.
 
 ### The table and the settings
 - An element is checked even if the ion loses all of it.
-- An element's abundances have to add up to 1 within 0.001, and are then scaled to exactly 1.
-  Percentages are refused.
-- Masses are from 1e-100 to 1e100, and the resolution from 1 to 1e12, so that doubles can hold the work.
-- The work limit counts each pair of lines that's combined, and one for every 32 pairs that are too
-  close to separate.
 - A charge that would leave the lightest ion with no mass, even by rounding, is refused.
   That's an error in the settings, even if the charge is the ion's.
 - The small caller takes its second argument for an ion unless it's a number.

@@ -19,6 +19,9 @@ run_example() {
 test "$(run_example '' | tr '\n' ,)" = "20 0.5,21 1,22 0.5,"
 test "$(run_example 's/[.]limit = [^}]*/.limit = 1000/' | tr '\n' ,)" = "this needs too much memory,status 1,"
 
+# README.md's first command prints just what's shown there.
+test "$(dist/peaks CHCl3 1 2000 0.02)" = "$(sed -n '/^  *m.z  probability/,/discarded/p' README.md)"
+
 # Chloroform has the pattern that textbooks give for three chlorines.
 heights=$(dist/peaks CHCl3 1 2000 0.02 | awk '/%/ { printf "%.0f:%.0f ", $1, $3 }')
 test "$heights" = "118:100 120:96 122:31 124:3 "
