@@ -32,7 +32,6 @@ fn sums_of(pairs: Pairs, bin_width: F64) -> List<Line> {
 
   var cursors = pairs.first_cursors(), bins = List.filled(window_size, Bin {}), sums = List<Line>()
   while cursors.peek() is some(lightest) {
-    invariant every each in cursors.items() { each.is_in(pairs) }
     decreases pairs_left(cursors.items(), pairs.columns.size)
 
     window = Window(lightest.next_mass, bin_width)

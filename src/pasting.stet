@@ -54,6 +54,8 @@ fn Sieve.new(text: [u8]) -> Sieve {
   claim result.is_for(text)
 
   (start, end) = inner_part(text)
+
+  // Nothing is kept of the blanks before the text, or of those after it.
   proof margin_adds_nothing(text, 0, start)
   proof margin_adds_nothing(text, end, text.size)
   Sieve { start, end, mixed_counts_gap: find_mixed_counts_gap(text) }

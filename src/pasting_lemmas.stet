@@ -61,7 +61,6 @@ proof fn number_follows_a_term(text: [u8], at: Int) {
     next = text.skip(at, spaces)
     formula.formula_has_no_blank(all_kept(text))
     reads_as_the_parser(text, at)
-    kept_is_a_start(text, at, text.size)
     kept_is_a_start(text, next + 1, text.size)
     spaces_add_nothing(text, at, next)
   }
